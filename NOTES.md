@@ -1,0 +1,16 @@
+# Notes
+
+## Open questions about the spec
+- **Does a call wake the radio?** Here it does, since it comes from the phone. So a job that ends within the radio's idle time has little to save, and the savings come from longer jobs. Leaving the calls out would report larger savings than a phone would see.
+- **Who moves the simulated clock?** The client does, and each connection has its own. The same lines always get the same answers, and a day takes no time to replay.
+- **May an urgent reply break an earlier promise, or interrupt another reply?** Here it may not. It's promised the first time at which the link can carry it whole, and nothing accepted later can delay that.
+- **Who pays for a wakeup, and for the idle time after a burst?** The apps in that burst, in equal parts. Each app pays for its own time on the air.
+- **Does waking the radio take time?** Here it only takes energy. The server knows when it will send, so it's taken to page the phone that much earlier.
+
+## Rules that must always hold
+1. If the server accepted my call, the whole reply arrives by the deadline that it accepted.
+2. My urgent reply is never held for company. It waits only for a reply that's on the air, or for one whose deadline it would break.
+3. The apps' energy shares add up exactly to the total, including idle time after bursts.
+4. Every accepted call gets one reply, and not before its job has finished.
+5. The comparison is fair: both sides count the same calls on the same radio.
+6. Nothing that another connection does changes my replies or my report.
