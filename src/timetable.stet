@@ -1,0 +1,185 @@
+// The accepted calls whose replies haven't left yet, and the time that's booked for each.
+//
+// The link carries one whole reply at a time. Each reply is booked as late as its deadline and the
+// later bookings allow, which is how long it can be held. It may leave earlier if it would be over
+// before the first booking. This module keeps the deadlines, whatever the policy that uses it.
+import ./clock { Millis }
+import ./radio { AirTime, ReplySize }
+
+pub data Call {
+  id: Int,
+  app: Text,
+  job: Text,
+  size: ReplySize,
+  air_ms: AirTime,
+  ready: Millis,     // when its job finishes
+  deadline: Millis,  // when the whole reply has to have arrived
+  is_urgent: Bool,
+}
+
+// Whether the replies can leave at these times: each after its job, in time, and after the last.
+pub spec fn fits_in_order(calls: [Call], starts: [Int]) -> Bool {
+  starts.size == calls.size
+    and every i in 0..calls.size {
+      calls[i].ready <= starts[i] and starts[i] + calls[i].air_ms <= calls[i].deadline
+    }
+    and every i in 1..calls.size { starts[i - 1] + calls[i - 1].air_ms <= starts[i] }
+}
+
+pub type Timetable {
+  pub readonly calls: List<Call> = [],
+  pub readonly starts: List<Int> = [],  // when each call's reply leaves, at the latest
+  pub readonly free_at: Millis = 0,     // now, or the end of the reply that's on the air
+}
+  // There's always a way to keep every deadline that was accepted.
+  claim fits_in_order(@calls, @starts)
+  claim every start in @starts { @free_at <= start }
+
+pub fn Timetable.new() -> Timetable { Timetable {} }
+
+// Returns the earliest that a new reply could arrive, with the others kept in their order.
+pub fn Timetable.earliest_arrival(self, ready: Millis, air_ms: AirTime) -> Int {
+  claim result >= max(ready, @free_at) + air_ms
+
+  // Only another booking can delay it.
+  claim if @is_unbooked(max(ready, @free_at), air_ms) { result == max(ready, @free_at) + air_ms }
+
+  @first_opening(ready, air_ms).start + air_ms
+}
+
+pub spec fn Timetable.is_unbooked(self, start: Int, air_ms: Int) -> Bool {
+  every i in 0..@calls.size {
+    @starts[i] + @calls[i].air_ms <= start or start + air_ms <= @starts[i]
+  }
+}
+
+// A place in the order where a new reply fits, if those before it leave as early as they can.
+data Opening { position: Size, start: Int }
+
+fn Timetable.first_opening(self, ready: Millis, air_ms: AirTime) -> Opening {
+  claim result.position <= @calls.size
+  claim result.start == max(ready, @free_times()[result.position])
+  claim result.position == @calls.size or result.start + air_ms <= @starts[result.position]
+  claim if @is_unbooked(max(ready, @free_at), air_ms) { result.start == max(ready, @free_at) }
+
+  free_times = @free_times()
+  for position in 0..@calls.size {
+    invariant if @is_unbooked(max(ready, @free_at), air_ms) {
+      free_times[position] <= max(ready, @free_at)
+    }
+
+    start = max(ready, free_times[position])
+    if start + air_ms <= @starts[position] { return Opening { position, start } }
+  }
+
+  Opening { position: @calls.size, start: max(ready, free_times[@calls.size]) }
+}
+
+// Returns when the link would be free after the first 0, 1, 2, … replies, if none were held.
+fn Timetable.free_times(self) -> List<Int> {
+  claim @are_free_times(result, @calls.size)
+
+  var times: List<Int> = [@free_at]
+  for i, call in @calls {
+    invariant @are_free_times(times, i)
+
+    times.push(max(times[i], call.ready) + call.air_ms)
+  }
+
+  times
+}
+
+spec fn Timetable.are_free_times(self, times: [Int], count: Int) -> Bool {
+  times.size == count + 1
+    and count <= @calls.size
+    and times[0] == @free_at
+    and every i in 0..count {
+      times[i + 1] == max(times[i], @calls[i].ready) + @calls[i].air_ms
+        and @free_at <= times[i] <= @starts[i]
+    }
+}
+
+// Books the call, unless its deadline can't be kept.
+pub fn Timetable.book(edit self, take call: Call) -> Bool {
+  claim result == ((old self).earliest_arrival(call.ready, call.air_ms) <= call.deadline)
+  claim if result { is_permutation(@calls, old @calls + [call]) } else { self == old self }
+  claim @free_at == old @free_at
+
+  var opening = @first_opening(call.ready, call.air_ms)
+  if opening.start + call.air_ms > call.deadline { return false }
+
+  // Go after the replies that are due sooner, if that fits, so that they needn't leave earlier.
+  free_times = @free_times()
+  for position in opening.position + 1..@calls.size + 1 {
+    invariant opening.position <= @calls.size
+    invariant opening.start == max(call.ready, free_times[opening.position])
+    invariant opening.start + call.air_ms <= latest_end(call, @starts, opening.position)
+
+    start = max(call.ready, free_times[position])
+    fits = start + call.air_ms <= latest_end(call, @starts, position)
+    if fits and @calls[position - 1].deadline <= call.deadline {
+      opening = Opening { position, start }
+    }
+  }
+
+  for i in 0..opening.position {
+    invariant @starts.size == @calls.size
+    invariant every done in 0..i { @starts[done] == free_times[done + 1] - @calls[done].air_ms }
+    invariant every left in i..@calls.size { @starts[left] == (old @starts)[left] }
+
+    @starts[i] = free_times[i + 1] - @calls[i].air_ms
+  }
+
+  @starts.insert(opening.position, opening.start)
+  @calls.insert(opening.position, call)
+  postpone(@calls, edit @starts)
+  true
+}
+
+// Whether this reply can leave at `start` without breaking any deadline.
+pub fn Timetable.can_send(self, position: Size, start: Int) -> Bool {
+  if position >= @calls.size { return false }
+  call = @calls[position]
+  latest = if position == 0 { @starts[0] } else { @starts[0] - call.air_ms }
+  max(@free_at, call.ready) <= start <= latest
+}
+
+// Removes a call, and keeps the link busy with its reply.
+pub fn Timetable.send(edit self, position: Size, start: Millis) -> Call {
+  proved require @can_send(position, start)
+  claim result == (old @calls)[position] and @calls == (old @calls).without(position)
+  claim max(old @free_at, result.ready) <= start
+  claim @free_at == start + result.air_ms <= result.deadline
+
+  call = @calls.remove(position)
+  _ = @starts.remove(position)
+  @free_at = start + call.air_ms
+  postpone(@calls, edit @starts)
+  call
+}
+
+// Leaves the link unused until `time`.
+pub fn Timetable.wait_until(edit self, time: Millis) {
+  proved require @calls.is_empty() or time <= @starts[0]
+
+  @free_at = max(@free_at, time)
+}
+
+// Moves every booking as late as it can go.
+fn postpone(calls: [Call], edit starts: List<Int>) {
+  proved require fits_in_order(calls, starts)
+  claim fits_in_order(calls, starts)
+  claim every i in 0..calls.size { (old starts)[i] <= starts[i] }
+
+  for i in reverse 0..calls.size {
+    invariant fits_in_order(calls, starts)
+    invariant every j in 0..calls.size { (old starts)[j] <= starts[j] }
+
+    starts[i] = latest_end(calls[i], starts, i + 1) - calls[i].air_ms
+  }
+}
+
+// Returns when a reply has to be over, if it goes just before the booking at `next`.
+fn latest_end(call: Call, starts: [Int], next: Size) -> Int {
+  if next < starts.size { min(call.deadline, starts[next]) } else { call.deadline }
+}
