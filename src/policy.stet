@@ -1,0 +1,77 @@
+// Decides which reply leaves next, and when, supposing that no more calls come.
+import ./clock { Millis }
+import ./radio { Tail }
+import ./timetable { Call, Timetable }
+
+// Why a reply leaves when it does. If several could leave at once, the lowest rank goes.
+pub table Reason | rank: Int {
+  urgent         | 0
+  burst          | 1  // The radio has just carried a call or a reply.
+  awake          | 1  // The radio is idle, but hasn't gone to sleep.
+  before_urgent  | 2  // An urgent reply is waiting, and can't go until this one has.
+  deadline       | 3  // It can't be held any longer.
+}
+
+pub data Departure { position: Size, start: Int, reason: Reason }
+
+// `last_used` is when the radio last carried a call, or finished a reply.
+pub fn next_departure(timetable: Timetable, last_used: Millis, tail_ms: Tail) -> Departure? {
+  claim (result is none) == timetable.calls.is_empty()
+  claim if result is some(next) { timetable.can_send(next.position, next.start) }
+  claim if result is some(next) and next.reason is :urgent {
+    timetable.calls[next.position].is_urgent
+  }
+
+  claim if result is some(next) {
+    every i in 0..timetable.calls.size { does_not_hold_if_urgent(timetable, next, i) }
+  }
+
+  first = try timetable.calls.first()
+  var next = Departure { position: 0, start: timetable.starts[0], reason: :deadline }
+  for position, call in timetable.calls {
+    invariant timetable.can_send(next.position, next.start)
+    invariant next.reason is not :urgent or timetable.calls[next.position].is_urgent
+    invariant every i in 0..position { does_not_hold_if_urgent(timetable, next, i) }
+
+    start = max(timetable.free_at, call.ready)
+    reason = reason_to_leave(call, start, last_used, tail_ms) else continue
+    candidate = if timetable.can_send(position, start) {
+      Departure { position, start, reason }
+    } else if call.is_urgent {
+      Departure { position: 0, start: max(start, first.ready), reason: :before_urgent }
+    } else {
+      continue
+    }
+
+    if candidate.precedes(next) { next = candidate }
+  }
+
+  next
+}
+
+// If an urgent reply can leave as soon as it's ready and the link is free, then the next departure
+// is no later, and only another urgent reply can take that moment. If the first booking is in its
+// way, the link is left unused only while that booking's job is still running.
+pub spec fn does_not_hold_if_urgent(timetable: Timetable, next: Departure, position: Int) -> Bool {
+  if not (0 <= position < timetable.calls.size and timetable.calls[position].is_urgent) {
+    return true
+  }
+
+  soonest = max(timetable.free_at, timetable.calls[position].ready)
+  if timetable.can_send(position, soonest) {
+    next.start < soonest or (next.start == soonest and next.reason is :urgent)
+  } else {
+    next.start <= max(soonest, timetable.calls[0].ready)
+  }
+}
+
+fn Departure.precedes(self, other: Departure) -> Bool {
+  @start < other.start or (@start == other.start and @reason.rank < other.reason.rank)
+}
+
+// Returns why a finished reply should leave at `time`, or none if it's better held.
+fn reason_to_leave(call: Call, time: Int, last_used: Millis, tail_ms: Tail) -> Reason? {
+  if call.is_urgent { return :urgent }
+  if time == last_used { return :burst }
+  if time <= last_used + tail_ms { :awake } else { none }
+}

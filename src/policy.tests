@@ -1,0 +1,44 @@
+import ./radio { AirTime }
+
+fn patient(ready: Millis, air_ms: AirTime, deadline: Millis) -> Call {
+  Call { id: 0, app: "app", job: "job", size: 0, air_ms, ready, deadline, is_urgent: false }
+}
+
+fn urgent(ready: Millis, air_ms: AirTime, deadline: Millis) -> Call {
+  Call { ..patient(ready, air_ms, deadline), is_urgent: true }
+}
+
+// Returns the number of the call that leaves first, counting from 1, with its start and reason.
+// The radio was last used at 0, and sleeps after 100.
+fn first_to_leave(calls: [Call]) -> (Int, Int, Reason) {
+  var timetable = Timetable.new()
+  for i, call in calls { expect timetable.book(Call { ..call, id: i + 1 }) }
+  next = next_departure(timetable, 0, 100) else panic("nothing leaves")
+  (timetable.calls[next.position].id, next.start, next.reason)
+}
+
+test "while the radio sleeps, a reply is held as long as it can be" {
+  expect first_to_leave([patient(101, 10, 1000)]) == (1, 990, :deadline)
+}
+
+test "a reply leaves at once if the radio is awake" {
+  expect first_to_leave([patient(0, 10, 1000)]) == (1, 0, :burst)
+  expect first_to_leave([patient(100, 10, 1000)]) == (1, 100, :awake)
+}
+
+test "an urgent reply wakes the radio, even if it has time to spare" {
+  expect first_to_leave([patient(200, 10, 1000), urgent(500, 10, 2000)]) == (2, 500, :urgent)
+}
+
+test "an urgent reply leads a burst" {
+  expect first_to_leave([patient(0, 10, 50), urgent(0, 10, 60)]) == (2, 0, :urgent)
+}
+
+test "a reply that's in an urgent one's way isn't held" {
+  calls = [patient(200, 10, 515), urgent(500, 10, 600)]
+  expect first_to_leave(calls) == (1, 500, :before_urgent)
+}
+
+test "a reply doesn't use an awake radio if it would overrun another's booking" {
+  expect first_to_leave([patient(0, 50, 1000), patient(40, 10, 50)]) == (2, 40, :awake)
+}
