@@ -1,12 +1,144 @@
 // One simulated phone, which belongs to one connection. Nothing here waits or uses a port.
-import ./clock { Millis }
+import ./clock { Millis, end_of_clock }
+import ./policy { Reason }
+import ./radio { Radio, ReplySize }
+import ./timetable { Call, Timetable }
 
-pub type Phone { pub readonly now: Millis = 0 }
+pub const max_waiting_calls = 1000
 
-pub fn Phone.new() -> Phone { Phone {} }
+// How long a call can wait for the whole of its reply, counted from the call.
+pub type Wait = urgent | up_to(Millis)
 
-pub type Refusal = past_end_of_clock
+pub data Request { app: Text, job: Text, work_ms: Millis, size: ReplySize, wait: Wait }
 
-pub fn Phone.advance(edit self, elapsed: Millis) {
-  @now = Millis.of(@now + elapsed) else fail Refusal.past_end_of_clock
+pub data Reply { call: Call, start: Millis, reason: Reason }
+
+pub spec fn Reply.is_on_time(self) -> Bool {
+  @call.ready <= @start and @start + @call.air_ms <= @call.deadline
 }
+
+pub type Refusal = too_soon(shortest_wait: Int) | too_many_calls | past_end_of_clock
+
+pub type Phone {
+  pub readonly now: Millis = 0,
+  radio: Radio,
+  timetable: Timetable = Timetable.new(),
+  last_used: Millis = 0,  // when the radio last carried a call, or finished a reply
+  accepted_count: Int = 0,
+}
+  claim @now <= @timetable.free_at
+
+  // No call is still waiting at its deadline.
+  claim every call in @timetable.calls { @now < call.deadline }
+
+pub fn Phone.new(radio: Radio) -> Phone { Phone { radio } }
+
+// Accepts a call, and returns it with the deadline that the server promises.
+pub fn Phone.accept(edit self, request: Request) -> Call {
+  claim succeeds == (old self).can_promise(request)
+  claim if fails { identical(self, old self) }
+  claim if succeeds {
+    is_permutation(@timetable.calls, old @timetable.calls + [result])
+  }
+
+  claim if succeeds { result.ready == @now + request.work_ms and @now == old @now }
+  claim if succeeds { result.air_ms == @radio.air_time(request.size) }
+  claim if succeeds { result.is_urgent == (request.wait is :urgent) }
+  claim if succeeds {
+    match request.wait {
+      :up_to(wait) => result.deadline == @now + wait
+      :urgent => result.deadline == (old @timetable).earliest_arrival(result.ready, result.air_ms)
+    }
+  }
+
+  if @timetable.calls.size >= max_waiting_calls { fail Refusal.too_many_calls }
+  ready = on_clock(@now + request.work_ms)
+  air_ms = @radio.air_time(request.size)
+  earliest = on_clock(@timetable.earliest_arrival(ready, air_ms))
+  deadline = match request.wait {
+    :urgent => earliest
+    :up_to(wait) => on_clock(@now + wait)
+  }
+
+  call = Call {
+    id: @accepted_count + 1,
+    app: request.app,
+    job: request.job,
+    size: request.size,
+    air_ms,
+    ready,
+    deadline,
+    is_urgent: request.wait is :urgent,
+  }
+
+  if not @timetable.book(call) { fail Refusal.too_soon(earliest - @now) }
+
+  @accepted_count = call.id
+  @last_used = max(@last_used, @now)
+  call
+}
+
+spec fn Phone.can_promise(self, request: Request) -> Bool {
+  ready = @now + request.work_ms
+  latest = if request.wait is :up_to(wait) { @now + wait } else { end_of_clock }
+  @timetable.calls.size < max_waiting_calls
+    and ready <= end_of_clock
+    and @timetable.earliest_arrival(ready, @radio.air_time(request.size)) <= latest <= end_of_clock
+}
+
+// Moves the clock on, and returns the replies that have left by the new time.
+pub fn Phone.advance(edit self, elapsed: Millis) -> List<Reply> {
+  claim fails == (old @now + elapsed > end_of_clock)
+  claim if fails { identical(self, old self) }
+  claim if succeeds {
+    @now == old @now + elapsed and sends(old @timetable, result, @timetable)
+  }
+
+  time = on_clock(@now + elapsed)
+  replies = @send_until(time)
+  @timetable.wait_until(time)
+  @now = time
+  replies
+}
+
+// Moves the clock on until every reply has arrived, and returns those that hadn't left.
+pub fn Phone.finish(edit self) -> List<Reply> {
+  claim sends(old @timetable, result, @timetable) and @timetable.calls.is_empty()
+
+  replies = @send_until(end_of_clock)
+  @now = @timetable.free_at
+  replies
+}
+
+// Each call is either answered once or still waiting. The replies are on time, and never overlap.
+spec fn sends(before: Timetable, replies: [Reply], after: Timetable) -> Bool {
+  is_permutation(before.calls, replies.map(reply => reply.call) + after.calls)
+    and before.free_at <= after.free_at
+    and every reply in replies {
+      reply.is_on_time()
+        and before.free_at <= reply.start
+        and reply.start + reply.call.air_ms <= after.free_at
+    }
+    and every i in 1..replies.size {
+      replies[i - 1].start + replies[i - 1].call.air_ms <= replies[i].start
+    }
+}
+
+fn Phone.send_until(edit self, time: Millis) -> List<Reply> {
+  claim sends(old @timetable, result, @timetable) and @now == old @now
+  claim @timetable.calls.is_empty() or time < @timetable.starts[0]
+
+  var replies = List<Reply>()
+  while policy.next_departure(@timetable, @last_used, @radio.tail_ms) is some(next) {
+    invariant sends(old @timetable, replies, @timetable)
+
+    if next.start > time { break }
+    call = @timetable.send(next.position, next.start)
+    @last_used = @timetable.free_at
+    replies.push(Reply { call, start: next.start, reason: next.reason })
+  }
+
+  replies
+}
+
+fn on_clock(time: Int) -> Millis { Millis.of(time) else fail Refusal.past_end_of_clock }

@@ -2,8 +2,10 @@
 import net
 import tasks
 import server/listener
+import ./answer
 import ./command { BadLine, Command }
 import ./phone { Phone, Refusal }
+import ./radio
 
 const max_line_size = 256
 
@@ -15,7 +17,7 @@ pub const options: listener.Options = listener.Options {
 }
 
 pub fn handle_connection(edit connection: listener.Connection) {
-  var phone = Phone.new()
+  var phone = Phone.new(radio.lte)
   loop {
     connection.mark_idle()  // A shutdown doesn't wait for a connection that is between commands.
     line = connection.read_line(max_line_size)
@@ -24,7 +26,7 @@ pub fn handle_connection(edit connection: listener.Connection) {
         // The client may be speaking some other protocol, so close the connection.
         BadLine(:not_a_command) => return connection.send("error not a command\n")
         BadLine(:usage(usage)) => connection.send("error usage: {usage}\n")
-        Refusal(refusal) => connection.send("refused {refusal.name}\n")
+        Refusal(refusal) => connection.send(answer.refused(refusal))
         listener.EndReason(reason) => fail reason
       }
     }
@@ -34,7 +36,7 @@ pub fn handle_connection(edit connection: listener.Connection) {
 fn run_command(edit connection: listener.Connection, edit phone: Phone, request: Command) {
   match request {
     :advance(elapsed) => {
-      phone.advance(elapsed)
+      _ = phone.advance(elapsed)
       connection.send("now {phone.now}\n")
     }
   }

@@ -1,0 +1,81 @@
+// A byte takes a millisecond, and the radio sleeps after 100.
+const slow: Radio = Radio { wake_uj: 500, active_mw: 7, idle_mw: 3, tail_ms: 100, bytes_per_ms: 1 }
+
+fn request(app: Str, work_ms: Millis, size: ReplySize, wait: Wait) -> Request {
+  Request { app, job: "job", work_ms, size, wait }
+}
+
+fn Phone.call(edit self, app: Str, work_ms: Millis, size: ReplySize, wait: Wait) {
+  _ = @accept(request(app, work_ms, size, wait))
+}
+
+fn summary(replies: [Reply]) -> Text {
+  replies.map(reply => "{reply.call.app} {reply.start} {reply.reason.name}").join(", ")
+}
+
+test "finished replies are held until the first deadline, and leave in one burst" {
+  var phone = Phone.new(slow)
+  phone.call("a", 200, 10, :up_to(5000))
+  phone.call("b", 400, 10, :up_to(1000))
+  phone.call("c", 600, 10, :up_to(3000))
+  expect phone.advance(989).is_empty()
+  expect summary(phone.finish()) == "b 990 deadline, c 1000 burst, a 1010 burst"
+  expect phone.now == 1020
+}
+
+test "held replies follow an urgent one" {
+  var phone = Phone.new(slow)
+  phone.call("a", 200, 10, :up_to(5000))
+  expect phone.accept(request("b", 400, 10, :urgent)).deadline == 410
+  expect summary(phone.advance(5000)) == "b 400 urgent, a 410 burst"
+}
+
+test "held replies leave when a call wakes the radio, but not when one is refused" {
+  var phone = Phone.new(slow)
+  phone.call("a", 200, 10, :up_to(5000))
+  expect phone.advance(300).is_empty()
+  expect phone.call("b", 1000, 10, :up_to(1009)) fails :too_soon(1010)
+  expect phone.advance(300).is_empty()
+  phone.call("b", 1000, 10, :up_to(1010))
+  expect summary(phone.advance(0)) == "a 600 burst"
+}
+
+test "urgent replies that finish together are promised one time after another" {
+  var phone = Phone.new(slow)
+  expect ["a", "b", "c"].map(app => phone.accept(request(app, 5, 10, :urgent)).deadline)
+    == [15, 25, 35]
+}
+
+test "an urgent call doesn't break the promise to a reply that was held" {
+  var phone = Phone.new(slow)
+  phone.call("a", 200, 50, :up_to(1000))
+  expect phone.advance(945).is_empty()
+  expect phone.accept(request("b", 0, 10, :urgent)).deadline == 1005
+  expect summary(phone.finish()) == "a 945 burst, b 995 urgent"
+}
+
+test "a later call can't delay an urgent reply" {
+  var phone = Phone.new(slow)
+  phone.call("a", 20, 10, :urgent)
+  phone.call("b", 0, 50, :up_to(1000))
+  expect phone.call("c", 0, 50, :up_to(60)) fails :too_soon(80)
+  expect summary(phone.finish()) == "a 20 urgent, b 30 burst"
+}
+
+test "only so many calls can wait" {
+  var phone = Phone.new(slow)
+  for i in 0..max_waiting_calls { phone.call("a", i, 1, :urgent) }
+  expect phone.call("a", 0, 1, :urgent) fails :too_many_calls
+  expect phone.advance(0).size == 1
+  phone.call("a", 0, 1, :urgent)
+}
+
+test "nothing is promised past the end of the clock" {
+  var phone = Phone.new(slow)
+  _ = phone.advance(end_of_clock - 10)
+  expect phone.call("a", 11, 1, :urgent) fails :past_end_of_clock
+  expect phone.call("a", 0, 11, :urgent) fails :past_end_of_clock
+  expect phone.call("a", 0, 1, :up_to(11)) fails :past_end_of_clock
+  phone.call("a", 0, 10, :up_to(10))
+  expect phone.finish().size == 1 and phone.now == end_of_clock
+}
