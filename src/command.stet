@@ -1,7 +1,12 @@
 // Parses the lines that a client sends.
 import ./clock { Millis }
+import ./phone { Request, Wait }
+import ./radio { ReplySize }
 
-pub type Command = advance(Millis)
+const max_name_size = 32
+const name_bytes = ascii_set_where(c => c.is_letter() or c.is_digit() or c is '_' | '-' | '.')
+
+pub type Command = call(Request) | advance(Millis) | finish | bodies(Bool)
 
 // `usage` means that the line names a command, but its arguments are wrong.
 pub type BadLine = not_a_command | usage(Text)
@@ -9,10 +14,28 @@ pub type BadLine = not_a_command | usage(Text)
 pub fn parse(line: [u8]) -> Command {
   text = line.utf8() else fail BadLine.not_a_command
   words = text.words().list()
-  match words.first() else "" {
-    "advance" => parse_advance(words[1..]) else fail BadLine.usage("advance MS")
+  [name, ..] = words else fail BadLine.not_a_command
+  arguments = words[1..]
+  match name {
+    "call" =>
+      parse_call(arguments) else fail BadLine.usage("call APP JOB WORK_MS BYTES WAIT_MS|urgent")
+    "advance" => parse_advance(arguments) else fail BadLine.usage("advance MS")
+    "finish" => if arguments.is_empty() { :finish } else { fail BadLine.usage("finish") }
+    "bodies" => parse_bodies(arguments) else fail BadLine.usage("bodies on|off")
     else => fail BadLine.not_a_command
   }
+}
+
+fn parse_call(arguments: [Str]) -> Command? {
+  [app, job, work, size, wait] = arguments else return none
+  if not is_name(app) or not is_name(job) { return none }
+  :call(Request {
+    app,
+    job,
+    work_ms: try parse_millis(work),
+    size: try ReplySize.of(try size.parse_digits(10)),
+    wait: if wait == "urgent" { Wait.urgent } else { :up_to(try parse_millis(wait)) },
+  })
 }
 
 fn parse_advance(arguments: [Str]) -> Command? {
@@ -20,4 +43,17 @@ fn parse_advance(arguments: [Str]) -> Command? {
   :advance(try parse_millis(elapsed))
 }
 
+fn parse_bodies(arguments: [Str]) -> Command? {
+  match arguments {
+    ["on"] => :bodies(true)
+    ["off"] => :bodies(false)
+    else => none
+  }
+}
+
 fn parse_millis(word: Str) -> Millis? { Millis.of(try word.parse_digits(10)) }
+
+// Names are sent back in answers, so they mustn't be able to pass for anything else there.
+fn is_name(word: Str) -> Bool {
+  word.size <= max_name_size and word.bytes.all(byte => name_bytes.has(byte))
+}

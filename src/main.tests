@@ -1,5 +1,6 @@
 // These tests run the real main on a simulated network, and check what a client sees.
-import server/scenarios { checkpoint, send_sigterm, write_bytes }
+import tasks
+import server/scenarios { checkpoint, send_sigterm, write_bytes, write_bytes_until }
 
 fn with_server(scenario: fn()) {
   scenarios.run(main, settings: ["--listen", "127.0.0.1:8090"], scenario)
@@ -14,6 +15,78 @@ test "each connection has a clock of its own" with scenarios {
   with_server(() => {
     expect send("a", "advance 20\nadvance 0\nadvance 5") == "now 20\nnow 20\nnow 25"
     expect send("b", "advance 7\r") == "now 7"
+  })
+}
+
+test "a reply is held until its deadline, and comes with a body of its size" with scenarios {
+  with_server(() => {
+    expect send("a", "call mail sync 20000 5 60000") == "accepted 1 deadline=60000"
+    expect send("a", "advance 59998") == "now 59998"
+    expect send("a", "advance 1") == """
+      reply 1 mail sync bytes=5 sent=59999 arrives=60000 held=39999 why=deadline
+      .....
+      now 59999
+      """
+    expect send("a", "finish") == "now 60000"
+  })
+}
+
+test "a body has exactly its size, however many pieces it takes" with scenarios {
+  with_server(() => {
+    for size in [0, 1, 65535, 65536, 65537, 140_000] {
+      lines = send("a", "call maps tile 0 {size} urgent\nfinish").lines().map(line => line.size)
+      expect lines.size == 4 and lines[2] == size
+    }
+  })
+}
+
+test "a refusal names the shortest wait, which is then accepted" with scenarios {
+  with_server(() => {
+    expect send("a", "advance 7\ncall a b 100 2000 101")
+      == "now 7\nrefused too_soon shortest_wait=102"
+    expect send("a", "call a b 100 2000 102") == "accepted 1 deadline=109"
+  })
+}
+
+test "a call with bad arguments gets the usage" with scenarios {
+  with_server(() => {
+    long = "n".repeat(33)
+    bad = [
+      "a b 1 1",
+      "a b 1 1 soon",
+      "a b 1 16777217 9",
+      "a=1 b 1 1 9",
+      "a é 1 1 9",
+      "{long} b 1 1 9",
+    ]
+    for arguments in bad {
+      expect send("a", "call {arguments}")
+        == "error usage: call APP JOB WORK_MS BYTES WAIT_MS|urgent"
+    }
+
+    expect send("a", "finish 1\nbodies\nfinish")
+      == "error usage: finish\nerror usage: bodies on|off\nnow 0"
+  })
+}
+
+test "phones that call at the same time don't affect each other" with scenarios {
+  with_server(() => {
+    answers = simulate(only: [], () => tasks.map_index(3, i => {
+      _ = send("phone-{i}", "bodies off\ncall app{i} job 20000 1000 3000{i}")
+      send("phone-{i}", "finish")
+    }))
+
+    for i, answer in answers {
+      times = "sent={29999 + i} arrives=3000{i} held={9999 + i}"
+      expect answer == "reply 1 app{i} job bytes=1000 {times} why=deadline\nnow 3000{i}"
+    }
+  })
+}
+
+test "a client that stops reading doesn't hold up another" with scenarios {
+  with_server(() => {
+    _ = write_bytes_until("a", "call maps tile 0 16777216 urgent\nfinish\n", 1s, _ => true)
+    expect send("b", "advance 1") == "now 1"
   })
 }
 

@@ -4,10 +4,13 @@ import tasks
 import server/listener
 import ./answer
 import ./command { BadLine, Command }
-import ./phone { Phone, Refusal }
+import ./phone { Phone, Refusal, Reply }
 import ./radio
 
 const max_line_size = 256
+
+// The jobs are simulated, so a reply's body is only filler. It's sent a piece at a time.
+const filler: List<u8> = List.filled(64 << 10, '.')
 
 pub const options: listener.Options = listener.Options {
   idle_timeout: 10m,  // A phone is lost with its connection, so leave time to type or to think.
@@ -16,12 +19,14 @@ pub const options: listener.Options = listener.Options {
   limits: tasks.Limits { cpu: :per_slice(10s), memory: 8 << 20 },
 }
 
+data Session { phone: Phone, sends_bodies: Bool = true }
+
 pub fn handle_connection(edit connection: listener.Connection) {
-  var phone = Phone.new(radio.lte)
+  var session = Session { phone: Phone.new(radio.lte) }
   loop {
     connection.mark_idle()  // A shutdown doesn't wait for a connection that is between commands.
     line = connection.read_line(max_line_size)
-    run_command(edit connection, edit phone, command.parse(line)) catch e {
+    run_command(edit connection, edit session, command.parse(line)) catch e {
       match e {
         // The client may be speaking some other protocol, so close the connection.
         BadLine(:not_a_command) => return connection.send("error not a command\n")
@@ -33,13 +38,37 @@ pub fn handle_connection(edit connection: listener.Connection) {
   }
 }
 
-fn run_command(edit connection: listener.Connection, edit phone: Phone, request: Command) {
-  match request {
+fn run_command(edit connection: listener.Connection, edit session: Session, given: Command) {
+  match given {
+    :call(request) => connection.send(answer.accepted(session.phone.accept(request)))
     :advance(elapsed) => {
-      _ = phone.advance(elapsed)
-      connection.send("now {phone.now}\n")
+      replies = session.phone.advance(elapsed)
+      send_replies(edit connection, session, replies)
+    }
+    :finish => {
+      replies = session.phone.finish()
+      send_replies(edit connection, session, replies)
+    }
+    :bodies(is_on) => {
+      session.sends_bodies = is_on
+      connection.send("ok\n")
     }
   }
+}
+
+// The new time comes last, and tells the client that there are no more replies.
+fn send_replies(edit connection: listener.Connection, session: Session, replies: [Reply]) {
+  for reply in replies {
+    connection.send(answer.reply_header(reply))
+    if session.sends_bodies { send_body(edit connection, reply.call.size) }
+  }
+
+  connection.send("now {session.phone.now}\n")
+}
+
+fn send_body(edit connection: listener.Connection, size: Size) {
+  for sent in 0..size by filler.size { connection.send(filler.first_items(size - sent)) }
+  connection.send("\n")
 }
 
 // The listener calls this whenever a connection ends, unless handle_connection returned normally.
