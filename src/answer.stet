@@ -1,6 +1,9 @@
 // Formats the lines that the server sends.
-import ./phone { Refusal, Reply }
+import ./meter { Bill }
+import ./phone { Refusal, Reply, Report }
 import ./timetable { Call }
+
+type Millijoules = Decimal(3)
 
 pub fn accepted(call: Call) -> Text { "accepted {call.id} deadline={call.deadline}\n" }
 
@@ -8,6 +11,7 @@ pub fn refused(refusal: Refusal) -> Text {
   match refusal {
     :too_soon(shortest_wait) => "refused too_soon shortest_wait={shortest_wait}\n"
     :too_many_calls => "refused too_many_calls\n"
+    :too_many_apps => "refused too_many_apps\n"
     :past_end_of_clock => "refused past_end_of_clock\n"
   }
 }
@@ -16,4 +20,28 @@ pub fn reply_header(reply: Reply) -> Text {
   call = reply.call
   times = "sent={reply.start} arrives={reply.start + call.air_ms} held={reply.start - call.ready}"
   "reply {call.id} {call.app} {call.job} bytes={call.size} {times} why={reply.reason.name}\n"
+}
+
+// A line for each app, in order of their first calls, then one for each radio, then the total.
+pub fn report(bills: Report) -> Text {
+  var text = ""
+  for app, share in bills.timed.shares {
+    immediate = bills.immediate.shares.get(app) else panic("both bills have every app")
+    text.add("app {app} {comparison(share, immediate)}\n")
+  }
+
+  text.add("radio timed {radio_time(bills.timed)}\n")
+  text.add("radio immediate {radio_time(bills.immediate)}\n")
+  text.add("total {comparison(bills.timed.total(), bills.immediate.total())}\n")
+  text
+}
+
+fn comparison(timed_uj: Int, immediate_uj: Int) -> Text {
+  timed = Millijoules.units(timed_uj)
+  immediate = Millijoules.units(immediate_uj)
+  "timed_mj={timed} immediate_mj={immediate} saved_mj={immediate - timed}"
+}
+
+fn radio_time(bill: Bill) -> Text {
+  "wakeups={bill.wakeups} active_ms={bill.active_ms} idle_ms={bill.idle_ms}"
 }

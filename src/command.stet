@@ -6,7 +6,7 @@ import ./radio { ReplySize }
 const max_name_size = 32
 const name_bytes = ascii_set_where(c => c.is_letter() or c.is_digit() or c is '_' | '-' | '.')
 
-pub type Command = call(Request) | advance(Millis) | finish | bodies(Bool)
+pub type Command = call(Request) | advance(Millis) | finish | report | bodies(Bool)
 
 // `usage` means that the line names a command, but its arguments are wrong.
 pub type BadLine = not_a_command | usage(Text)
@@ -21,6 +21,7 @@ pub fn parse(line: [u8]) -> Command {
       parse_call(arguments) else fail BadLine.usage("call APP JOB WORK_MS BYTES WAIT_MS|urgent")
     "advance" => parse_advance(arguments) else fail BadLine.usage("advance MS")
     "finish" => if arguments.is_empty() { :finish } else { fail BadLine.usage("finish") }
+    "report" => if arguments.is_empty() { :report } else { fail BadLine.usage("report") }
     "bodies" => parse_bodies(arguments) else fail BadLine.usage("bodies on|off")
     else => fail BadLine.not_a_command
   }

@@ -31,6 +31,24 @@ test "a reply is held until its deadline, and comes with a body of its size" wit
   })
 }
 
+test "a report sets each app's energy beside that of sending at once" with scenarios {
+  with_server(() => {
+    _ = send("a", "call mail sync 20000 2000 60000\ncall chat poll 40000 1000 urgent")
+    expect send("a", "report") == """
+      app mail timed_mj=10303.400 immediate_mj=15453.400 saved_mj=5150.000
+      app chat timed_mj=10301.700 immediate_mj=15451.700 saved_mj=5150.000
+      radio timed wakeups=2 active_ms=3 idle_ms=20000
+      radio immediate wakeups=3 active_ms=3 idle_ms=30000
+      total timed_mj=20605.100 immediate_mj=30905.100 saved_mj=10300.000
+      """
+    expect send("b", "report") == """
+      radio timed wakeups=0 active_ms=0 idle_ms=0
+      radio immediate wakeups=0 active_ms=0 idle_ms=0
+      total timed_mj=0.000 immediate_mj=0.000 saved_mj=0.000
+      """
+  })
+}
+
 test "a body has exactly its size, however many pieces it takes" with scenarios {
   with_server(() => {
     for size in [0, 1, 65535, 65536, 65537, 140_000] {

@@ -57,6 +57,10 @@ pub type Meter { bill: Bill, burst: Burst? = none }
 
 pub fn Meter.new(radio: Radio) -> Meter { Meter { bill: Bill { radio } } }
 
+pub fn Meter.app_count(self) -> Size { @bill.shares.size }
+
+pub fn Meter.has_app(self, app: Str) -> Bool { @bill.shares.has(app) }
+
 // Records that an app uses the radio for `air_ms`, which is 0 for a call. That begins at `time`, or
 // as soon afterward as the link is free. Uses have to be recorded in order of time.
 pub fn Meter.record(edit self, app: Str, time: Int, air_ms: Int) {

@@ -1,10 +1,13 @@
 // One simulated phone, which belongs to one connection. Nothing here waits or uses a port.
+import ./baseline { Baseline }
 import ./clock { Millis, end_of_clock }
+import ./meter { Bill, Meter }
 import ./policy { Reason }
 import ./radio { Radio, ReplySize }
 import ./timetable { Call, Timetable }
 
 pub const max_waiting_calls = 1000
+pub const max_apps = 1000
 
 // How long a call can wait for the whole of its reply, counted from the call.
 pub type Wait = urgent | up_to(Millis)
@@ -17,7 +20,7 @@ pub spec fn Reply.is_on_time(self) -> Bool {
   @call.ready <= @start and @start + @call.air_ms <= @call.deadline
 }
 
-pub type Refusal = too_soon(shortest_wait: Int) | too_many_calls | past_end_of_clock
+pub type Refusal = too_soon(shortest_wait: Int) | too_many_calls | too_many_apps | past_end_of_clock
 
 pub type Phone {
   pub readonly now: Millis = 0,
@@ -25,13 +28,17 @@ pub type Phone {
   timetable: Timetable = Timetable.new(),
   last_used: Millis = 0,  // when the radio last carried a call, or finished a reply
   accepted_count: Int = 0,
+  meter: Meter,
+  baseline: Baseline,
 }
   claim @now <= @timetable.free_at
 
   // No call is still waiting at its deadline.
   claim every call in @timetable.calls { @now < call.deadline }
 
-pub fn Phone.new(radio: Radio) -> Phone { Phone { radio } }
+pub fn Phone.new(radio: Radio) -> Phone {
+  Phone { radio, meter: Meter.new(radio), baseline: Baseline.new(radio) }
+}
 
 // Accepts a call, and returns it with the deadline that the server promises.
 pub fn Phone.accept(edit self, request: Request) -> Call {
@@ -52,6 +59,7 @@ pub fn Phone.accept(edit self, request: Request) -> Call {
   }
 
   if @timetable.calls.size >= max_waiting_calls { fail Refusal.too_many_calls }
+  if not @has_room_for_app(request.app) { fail Refusal.too_many_apps }
   ready = on_clock(@now + request.work_ms)
   air_ms = @radio.air_time(request.size)
   earliest = on_clock(@timetable.earliest_arrival(ready, air_ms))
@@ -75,13 +83,20 @@ pub fn Phone.accept(edit self, request: Request) -> Call {
 
   @accepted_count = call.id
   @last_used = max(@last_used, @now)
+  @meter.record(call.app, @now, 0)
+  @baseline.add(call, @now)
   call
+}
+
+fn Phone.has_room_for_app(self, app: Str) -> Bool {
+  @meter.has_app(app) or @meter.app_count() < max_apps
 }
 
 spec fn Phone.can_promise(self, request: Request) -> Bool {
   ready = @now + request.work_ms
   latest = if request.wait is :up_to(wait) { @now + wait } else { end_of_clock }
   @timetable.calls.size < max_waiting_calls
+    and @has_room_for_app(request.app)
     and ready <= end_of_clock
     and @timetable.earliest_arrival(ready, @radio.air_time(request.size)) <= latest <= end_of_clock
 }
@@ -110,6 +125,16 @@ pub fn Phone.finish(edit self) -> List<Reply> {
   replies
 }
 
+pub data Report { timed: Bill, immediate: Bill }
+
+// Both bills run on until every accepted call is answered and the radio is asleep. If they stopped
+// at the present, a reply that's being held would look as if it were free.
+pub fn Phone.report(self) -> Report {
+  var finished = self
+  _ = finished.finish()
+  Report { timed: finished.meter.final_bill(), immediate: (copy @baseline).final_bill() }
+}
+
 // Each call is either answered once or still waiting. The replies are on time, and never overlap.
 spec fn sends(before: Timetable, replies: [Reply], after: Timetable) -> Bool {
   is_permutation(before.calls, replies.map(reply => reply.call) + after.calls)
@@ -135,6 +160,7 @@ fn Phone.send_until(edit self, time: Millis) -> List<Reply> {
     if next.start > time { break }
     call = @timetable.send(next.position, next.start)
     @last_used = @timetable.free_at
+    @meter.record(call.app, next.start, call.air_ms)
     replies.push(Reply { call, start: next.start, reason: next.reason })
   }
 

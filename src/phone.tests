@@ -70,6 +70,30 @@ test "only so many calls can wait" {
   phone.call("a", 0, 1, :urgent)
 }
 
+test "only so many apps can call" {
+  var phone = Phone.new(slow)
+  for i in 0..max_apps {
+    phone.call("app{i}", 0, 1, :urgent)
+    _ = phone.finish()
+  }
+
+  expect phone.call("another", 0, 1, :urgent) fails :too_many_apps
+  phone.call("app0", 0, 1, :urgent)
+}
+
+test "a report counts the replies that are still held, and doesn't send them" {
+  var phone = Phone.new(slow)
+  phone.call("a", 200, 10, :up_to(1000))
+  phone.call("b", 400, 10, :up_to(1000))
+  _ = phone.advance(500)
+  early = phone.report()
+  expect (early.timed.wakeups, early.immediate.wakeups) == (2, 3)
+  expect (early.timed.total(), early.immediate.total()) == (2 * 800 + 140, 3 * 800 + 140)
+
+  expect phone.finish().size == 2
+  expect phone.report().timed.shares == early.timed.shares
+}
+
 test "nothing is promised past the end of the clock" {
   var phone = Phone.new(slow)
   _ = phone.advance(end_of_clock - 10)

@@ -49,6 +49,7 @@ fn run_command(edit connection: listener.Connection, edit session: Session, give
       replies = session.phone.finish()
       send_replies(edit connection, session, replies)
     }
+    :report => connection.send(answer.report(session.phone.report()))
     :bodies(is_on) => {
       session.sends_bodies = is_on
       connection.send("ok\n")
