@@ -12,6 +12,7 @@ pub fn refused(refusal: Refusal) -> Text {
     :too_soon(shortest_wait) => "refused too_soon shortest_wait={shortest_wait}\n"
     :too_many_calls => "refused too_many_calls\n"
     :too_many_apps => "refused too_many_apps\n"
+    :radio_in_use => "refused radio_in_use\n"
     :past_end_of_clock => "refused past_end_of_clock\n"
   }
 }

@@ -1,12 +1,12 @@
 // Parses the lines that a client sends.
 import ./clock { Millis }
 import ./phone { Request, Wait }
-import ./radio { ReplySize }
+import ./radio { Milliwatts, Radio, ReplySize, Speed, Tail, WakeEnergy }
 
 const max_name_size = 32
 const name_bytes = ascii_set_where(c => c.is_letter() or c.is_digit() or c is '_' | '-' | '.')
 
-pub type Command = call(Request) | advance(Millis) | finish | report | bodies(Bool)
+pub type Command = call(Request) | advance(Millis) | finish | report | radio(Radio) | bodies(Bool)
 
 // `usage` means that the line names a command, but its arguments are wrong.
 pub type BadLine = not_a_command | usage(Text)
@@ -22,6 +22,8 @@ pub fn parse(line: [u8]) -> Command {
     "advance" => parse_advance(arguments) else fail BadLine.usage("advance MS")
     "finish" => if arguments.is_empty() { :finish } else { fail BadLine.usage("finish") }
     "report" => if arguments.is_empty() { :report } else { fail BadLine.usage("report") }
+    "radio" => parse_radio(arguments)
+      else fail BadLine.usage("radio WAKE_UJ ACTIVE_MW IDLE_MW TAIL_MS BYTES_PER_MS")
     "bodies" => parse_bodies(arguments) else fail BadLine.usage("bodies on|off")
     else => fail BadLine.not_a_command
   }
@@ -42,6 +44,17 @@ fn parse_call(arguments: [Str]) -> Command? {
 fn parse_advance(arguments: [Str]) -> Command? {
   [elapsed] = arguments else return none
   :advance(try parse_millis(elapsed))
+}
+
+fn parse_radio(arguments: [Str]) -> Command? {
+  [wake, active, idle, tail, speed] = arguments else return none
+  :radio(Radio {
+    wake_uj: try WakeEnergy.of(try wake.parse_digits(10)),
+    active_mw: try Milliwatts.of(try active.parse_digits(10)),
+    idle_mw: try Milliwatts.of(try idle.parse_digits(10)),
+    tail_ms: try Tail.of(try tail.parse_digits(10)),
+    bytes_per_ms: try Speed.of(try speed.parse_digits(10)),
+  })
 }
 
 fn parse_bodies(arguments: [Str]) -> Command? {

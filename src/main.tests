@@ -49,6 +49,24 @@ test "a report sets each app's energy beside that of sending at once" with scena
   })
 }
 
+test "a client can describe its radio, until a call is accepted" with scenarios {
+  with_server(() => {
+    expect send("a", "radio 1000 7 3 10 0")
+      == "error usage: radio WAKE_UJ ACTIVE_MW IDLE_MW TAIL_MS BYTES_PER_MS"
+    expect send("a", "radio 1000 7 3 10 2\ncall a b 50 9 urgent") == "ok\naccepted 1 deadline=55"
+    expect send("a", "radio 1 1 1 1 1") == "refused radio_in_use"
+    expect send("a", "report").ends_with("total timed_mj=2.095 immediate_mj=2.095 saved_mj=0.000")
+  })
+}
+
+test "the costliest radio can stay awake or on the air without an overflow" with scenarios {
+  with_server(() => {
+    _ = send("a", "radio 10000000 100000 100000 3600000 1\nadvance 99983222784")
+    expect send("a", "call a b 0 16777216 urgent") == "accepted 1 deadline=100000000000"
+    expect send("a", "report").ends_with("immediate_mj=2037731600.000 saved_mj=0.000")
+  })
+}
+
 test "a body has exactly its size, however many pieces it takes" with scenarios {
   with_server(() => {
     for size in [0, 1, 65535, 65536, 65537, 140_000] {

@@ -20,7 +20,12 @@ pub spec fn Reply.is_on_time(self) -> Bool {
   @call.ready <= @start and @start + @call.air_ms <= @call.deadline
 }
 
-pub type Refusal = too_soon(shortest_wait: Int) | too_many_calls | too_many_apps | past_end_of_clock
+pub type Refusal =
+  | too_soon(shortest_wait: Int)
+  | too_many_calls
+  | too_many_apps
+  | past_end_of_clock
+  | radio_in_use
 
 pub type Phone {
   pub readonly now: Millis = 0,
@@ -38,6 +43,14 @@ pub type Phone {
 
 pub fn Phone.new(radio: Radio) -> Phone {
   Phone { radio, meter: Meter.new(radio), baseline: Baseline.new(radio) }
+}
+
+// The promises and the bills depend on the radio, so it can't change once a call is accepted.
+pub fn Phone.set_radio(edit self, radio: Radio) {
+  if @accepted_count > 0 { fail Refusal.radio_in_use }
+  @radio = radio
+  @meter = Meter.new(radio)
+  @baseline = Baseline.new(radio)
 }
 
 // Accepts a call, and returns it with the deadline that the server promises.

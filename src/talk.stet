@@ -50,6 +50,10 @@ fn run_command(edit connection: listener.Connection, edit session: Session, give
       send_replies(edit connection, session, replies)
     }
     :report => connection.send(answer.report(session.phone.report()))
+    :radio(model) => {
+      session.phone.set_radio(model)
+      connection.send("ok\n")
+    }
     :bodies(is_on) => {
       session.sends_bodies = is_on
       connection.send("ok\n")
