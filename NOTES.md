@@ -9,8 +9,16 @@
 
 ## Rules that must always hold
 1. If the server accepted my call, the whole reply arrives by the deadline that it accepted.
-2. My urgent reply is never held for company. It waits only for a reply that's on the air, or for one whose deadline it would break.
+2. My urgent reply is never held for company. It waits only for a reply that's on the air, or for a time that was booked for another reply.
 3. The apps' energy shares add up exactly to the total, including idle time after bursts.
 4. Every accepted call gets one reply, and not before its job has finished.
 5. The comparison is fair: both sides count the same calls on the same radio.
 6. Nothing that another connection does changes my replies or my report.
+
+## Other rules
+- A call takes no time on the air. A refused call changes nothing, and doesn't wake the radio.
+- A reply takes at least 1 ms on the air, even if it's empty.
+- A use at the very last millisecond of the tail needs no wakeup.
+- When a burst's cost doesn't divide evenly, the apps that joined it first pay the odd microjoules.
+- Replies that could leave at the same moment go urgent first, and then in the order of their bookings.
+- Calls that are still waiting when their connection closes are dropped with it.

@@ -167,7 +167,7 @@ fn Phone.send_until(edit self, time: Millis) -> List<Reply> {
   claim @timetable.calls.is_empty() or time < @timetable.starts[0]
 
   var replies = List<Reply>()
-  while policy.next_departure(@timetable, @last_used, @radio.tail_ms) is some(next) {
+  while policy.next_departure(@timetable, @last_used, @radio) is some(next) {
     invariant sends(old @timetable, replies, @timetable)
 
     if next.start > time { break }

@@ -94,6 +94,13 @@ test "a report counts the replies that are still held, and doesn't send them" {
   expect phone.report().timed.shares == early.timed.shares
 }
 
+test "a trickle of finished jobs doesn't keep the radio awake" {
+  var phone = Phone.new(radio.lte)
+  for i in 1..=20 { phone.call("a", i * 9000, 10, :up_to(200_000)) }
+  report = phone.report()
+  expect (report.timed.idle_ms, report.immediate.idle_ms) == (20_000, 189_981)
+}
+
 test "nothing is promised past the end of the clock" {
   var phone = Phone.new(slow)
   _ = phone.advance(end_of_clock - 10)

@@ -1,6 +1,6 @@
 // Decides which reply leaves next, and when, supposing that no more calls come.
 import ./clock { Millis }
-import ./radio { Tail }
+import ./radio { Radio }
 import ./timetable { Call, Timetable }
 
 // Why a reply leaves when it does. If several could leave at once, the lowest rank goes.
@@ -15,7 +15,7 @@ pub table Reason | rank: Int {
 pub data Departure { position: Size, start: Int, reason: Reason }
 
 // `last_used` is when the radio last carried a call, or finished a reply.
-pub fn next_departure(timetable: Timetable, last_used: Millis, tail_ms: Tail) -> Departure? {
+pub fn next_departure(timetable: Timetable, last_used: Millis, radio: Radio) -> Departure? {
   claim (result is none) == timetable.calls.is_empty()
   claim if result is some(next) { timetable.can_send(next.position, next.start) }
   claim if result is some(next) and next.reason is :urgent {
@@ -27,6 +27,7 @@ pub fn next_departure(timetable: Timetable, last_used: Millis, tail_ms: Tail) ->
   }
 
   first = try timetable.calls.first()
+  company_at = first_ready_after(timetable.calls, last_used + radio.tail_ms)
   var next = Departure { position: 0, start: timetable.starts[0], reason: :deadline }
   for position, call in timetable.calls {
     invariant timetable.can_send(next.position, next.start)
@@ -34,7 +35,8 @@ pub fn next_departure(timetable: Timetable, last_used: Millis, tail_ms: Tail) ->
     invariant every i in 0..position { does_not_hold_if_urgent(timetable, next, i) }
 
     start = max(timetable.free_at, call.ready)
-    reason = reason_to_leave(call, start, last_used, tail_ms) else continue
+    has_company = company_at is some(time) and time <= timetable.starts[position]
+    reason = reason_to_leave(call, start - last_used, has_company, radio) else continue
     candidate = if timetable.can_send(position, start) {
       Departure { position, start, reason }
     } else if call.is_urgent {
@@ -69,9 +71,21 @@ fn Departure.precedes(self, other: Departure) -> Bool {
   @start < other.start or (@start == other.start and @reason.rank < other.reason.rank)
 }
 
-// Returns why a finished reply should leave at `time`, or none if it's better held.
-fn reason_to_leave(call: Call, time: Int, last_used: Millis, tail_ms: Tail) -> Reason? {
+fn first_ready_after(calls: [Call], time: Int) -> Millis? {
+  calls.filter_map(call => if call.ready > time { call.ready } else { none }).min()
+}
+
+// Returns why a finished reply should leave after the radio has been unused for `idle_ms`, or none
+// if it's better held. `has_company` says that it can wait for a job that will finish after the
+// radio has gone to sleep.
+fn reason_to_leave(call: Call, idle_ms: Int, has_company: Bool, radio: Radio) -> Reason? {
   if call.is_urgent { return :urgent }
-  if time == last_used { return :burst }
-  if time <= last_used + tail_ms { :awake } else { none }
+  if idle_ms == 0 { return :burst }
+  if idle_ms > radio.tail_ms { return none }
+
+  // Using an idle radio starts its tail again, so a trickle of replies would keep it awake for
+  // good. If it has to wake for another reply anyway, use it now only if that costs less than a
+  // wakeup.
+  is_cheap = idle_ms * radio.idle_mw <= radio.wake_uj
+  if is_cheap or not has_company { :awake } else { none }
 }

@@ -1,5 +1,8 @@
 import ./radio { AirTime }
 
+// It sleeps after 100 ms, and a wakeup costs as much as 40 ms of idle time.
+const small: Radio = Radio { wake_uj: 40, active_mw: 2, idle_mw: 1, tail_ms: 100, bytes_per_ms: 1 }
+
 fn patient(ready: Millis, air_ms: AirTime, deadline: Millis) -> Call {
   Call { id: 0, app: "app", job: "job", size: 0, air_ms, ready, deadline, is_urgent: false }
 }
@@ -9,11 +12,11 @@ fn urgent(ready: Millis, air_ms: AirTime, deadline: Millis) -> Call {
 }
 
 // Returns the number of the call that leaves first, counting from 1, with its start and reason.
-// The radio was last used at 0, and sleeps after 100.
+// The radio was last used at 0.
 fn first_to_leave(calls: [Call]) -> (Int, Int, Reason) {
   var timetable = Timetable.new()
   for i, call in calls { expect timetable.book(Call { ..call, id: i + 1 }) }
-  next = next_departure(timetable, 0, 100) else panic("nothing leaves")
+  next = next_departure(timetable, 0, small) else panic("nothing leaves")
   (timetable.calls[next.position].id, next.start, next.reason)
 }
 
@@ -24,6 +27,16 @@ test "while the radio sleeps, a reply is held as long as it can be" {
 test "a reply leaves at once if the radio is awake" {
   expect first_to_leave([patient(0, 10, 1000)]) == (1, 0, :burst)
   expect first_to_leave([patient(100, 10, 1000)]) == (1, 100, :awake)
+}
+
+test "a reply lets an idle radio sleep if it can share a later burst" {
+  expect first_to_leave([patient(41, 10, 500), patient(490, 10, 900)]) == (1, 490, :deadline)
+}
+
+test "a reply uses an idle radio if that's cheap, or if no later burst comes in time" {
+  expect first_to_leave([patient(40, 10, 500), patient(490, 10, 900)]) == (1, 40, :awake)
+  expect first_to_leave([patient(41, 10, 500), patient(491, 10, 900)]) == (1, 41, :awake)
+  expect first_to_leave([patient(41, 10, 500), patient(100, 10, 900)]) == (1, 41, :awake)
 }
 
 test "an urgent reply wakes the radio, even if it has time to spare" {
