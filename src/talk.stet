@@ -16,6 +16,7 @@ pub const options: listener.Options = listener.Options {
   idle_timeout: 10m,  // A phone is lost with its connection, so leave time to type or to think.
   shutdown_timeout: 4s,
   files_per_connection: 0,
+  memory_per_connection: 1 << 20,  // A phone with the most calls and apps takes about 800 KB.
   limits: tasks.Limits { cpu: :per_slice(10s), memory: 8 << 20 },
 }
 

@@ -12,16 +12,76 @@ fn main() {
     else panic("the server didn't start")
   if Exec.stream(server, :output)?.next() is none { panic("the server didn't start") }
 
-  var clients = List<net.Conn>()
-  for _ in 0..100 { clients.push(net.connect("127.0.0.1", port)) }
-  for i, client in clients { client.add("advance {i}\n".bytes) }
-  for i, client in clients {
-    if (client.next() else []).utf8_lossy() != "now {i}\n" { panic("wrong time") }
-  }
+  check_many_clients(port)
+  check_fullest_phone(port)
+  check_largest_reply(port)
 
   // On Windows, :term is a kill.
   stopped = exec.stop(server, :term, 10s)
   if stopped is not :exited(0) and Process.system() is not :windows {
     panic("the server didn't stop cleanly")
   }
+}
+
+// Reads until the answer ends with `ending`.
+fn receive(client: net.Conn, ending: Str) -> Text {
+  var answer = List<u8>()
+  while not answer.ends_with(ending) {
+    answer.extend(client.next() else panic("the connection closed before {ending}"))
+  }
+
+  answer.utf8_lossy()
+}
+
+fn check_many_clients(port: net.Port) {
+  var clients = List<net.Conn>()
+  for _ in 0..100 { clients.push(net.connect("127.0.0.1", port)) }
+  for i, client in clients { client.add("call app{i} job {i} 3 urgent\nfinish\n".bytes) }
+  for i, client in clients {
+    expected = """
+      accepted 1 deadline={i + 1}
+      reply 1 app{i} job bytes=3 sent={i} arrives={i + 1} held=0 why=urgent
+      ...
+      now {i + 1}
+      """
+    if receive(client, "now {i + 1}\n") != "{expected}\n" { panic("client {i} got a wrong answer") }
+  }
+}
+
+// The most calls, from the most apps, with the longest names and the largest replies.
+fn check_fullest_phone(port: net.Port) {
+  client = net.connect("127.0.0.1", port)
+  client.add("bodies off\n".bytes)
+  for i in 1..=1000 {
+    name = i.zero_pad(32)
+    client.add("call {name} {name} {i * 30_000} 16777216 50000000\n".bytes)
+    _ = receive(client, "accepted {i} deadline=50000000\n")
+  }
+
+  client.add("call one more 0 0 urgent\nreport\nfinish\n".bytes)
+  lines = receive(client, "now 50000000\n").lines()
+  if lines[0] != "refused too_many_calls" { panic("too many calls were accepted") }
+  if lines.count(line => line.starts_with("reply ")) != 1000 { panic("a reply is missing") }
+  if not lines.has("radio timed wakeups=2 active_ms=16778000 idle_ms=20000") {
+    panic("the replies didn't share one burst")
+  }
+
+  shares = lines.filter(line => line.starts_with("app "))
+  total = lines.first_where(line => line.starts_with("total ")) else panic("there's no total")
+  for field in ["timed_mj=", "immediate_mj=", "saved_mj="] {
+    if shares.sum(line => microjoules(line, field)) != microjoules(total, field) {
+      panic("{field} doesn't add up")
+    }
+  }
+}
+
+fn microjoules(line: Str, field: Str) -> Int {
+  word = line.words().first_where(each => each.starts_with(field)) else panic("no {field}")
+  word.trim_prefix(field).replace(".", "").to_int() else panic("{word} isn't a number")
+}
+
+fn check_largest_reply(port: net.Port) {
+  client = net.connect("127.0.0.1", port)
+  client.add("call maps tiles 0 16777216 urgent\nfinish\n".bytes)
+  if receive(client, "now 16778\n").lines()[2].size != 16 << 20 { panic("wrong size of body") }
 }
