@@ -144,6 +144,12 @@ test "bad arguments get the usage, and change nothing" with scenarios {
   })
 }
 
+test "a blank line is ignored" with scenarios {
+  with_server(() => {
+    expect send("a", "advance 1\n\n \r\nadvance 1") == "now 1\nnow 2"
+  })
+}
+
 test "a line that isn't a command, or is too long, closes the connection" with scenarios {
   with_server(() => {
     unknown = write_bytes("a", "hello\nadvance 1\n", 1s)

@@ -27,6 +27,7 @@ pub fn handle_connection(edit connection: listener.Connection) {
   loop {
     connection.mark_idle()  // A shutdown doesn't wait for a connection that is between commands.
     line = connection.read_line(max_line_size)
+    if line.trim().is_empty() { continue }
     run_command(edit connection, edit session, command.parse(line)) catch e {
       match e {
         // The client may be speaking some other protocol, so close the connection.
