@@ -64,6 +64,15 @@ pub fn Meter.has_app(self, app: Str) -> Bool { @bill.shares.has(app) }
 // Records that an app uses the radio for `air_ms`, which is 0 for a call. That begins at `time`, or
 // as soon afterward as the link is free. Uses have to be recorded in order of time.
 pub fn Meter.record(edit self, app: Str, time: Int, air_ms: Int) {
+  claim @bill.active_ms == old @bill.active_ms + air_ms
+
+  // A pause after a burst counts as idle time, until the radio falls asleep.
+  claim @bill.idle_ms
+    == old @bill.idle_ms + match old @burst {
+      none => 0
+      some(latest) => min(max(time - latest.end, 0), @bill.radio.tail_ms)
+    }
+
   var burst = match take @burst.take() {
     none => Burst { end: time, woke_radio: true }
     some(latest) if time <= latest.end => latest
