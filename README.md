@@ -1,6 +1,93 @@
 # Replies That Spare Batteries
 
-A TCP server that times the replies to many apps' calls, so that they share a phone's radio wakeups. Each connection is one phone, with a simulated clock that its client moves.
+Each time a phone's radio wakes, it stays on for a while and drains the battery. This TCP server holds the replies to many apps' calls so that they share wakeups, within the delay that each call permits. It reports each app's estimated energy beside that of sending everything at once.
+
+Each connection is one phone, with a simulated clock that its client moves. Nothing is saved, and there's no sign-in.
 
     stet build
     tmp/main --listen 127.0.0.1:9000
+
+Then, in bash:
+
+```bash
+exec 3<>/dev/tcp/127.0.0.1/9000
+cat >&3 <<END
+bodies off
+call mail sync 15000 20000 120000
+call news feed 30000 50000 300000
+call photos backup 70000 4000 150000
+call chat poll 45000 200 urgent
+call maps tile 500 8000 400
+advance 60000
+finish
+report
+END
+sed '/^total/q' <&3
+```
+
+Mail and news are held, and follow chat's urgent reply. Photos has nothing to join, and leaves at the last moment:
+
+```text
+ok
+accepted 1 deadline=120000
+accepted 2 deadline=300000
+accepted 3 deadline=150000
+accepted 4 deadline=45001
+refused too_soon shortest_wait=508
+reply 4 chat poll bytes=200 sent=45000 arrives=45001 held=0 why=urgent
+reply 1 mail sync bytes=20000 sent=45001 arrives=45021 held=30001 why=burst
+reply 2 news feed bytes=50000 sent=45021 arrives=45071 held=15021 why=burst
+now 60000
+reply 3 photos backup bytes=4000 sent=149996 arrives=150000 held=79996 why=deadline
+now 150000
+app mail timed_mj=6042.333 immediate_mj=12909.000 saved_mj=6866.667
+app news timed_mj=6093.333 immediate_mj=12960.000 saved_mj=6866.667
+app photos timed_mj=12881.800 immediate_mj=12881.800 saved_mj=0.000
+app chat timed_mj=6010.034 immediate_mj=12876.700 saved_mj=6866.666
+radio timed wakeups=3 active_ms=75 idle_ms=30000
+radio immediate wakeups=5 active_ms=75 idle_ms=50000
+total timed_mj=31027.500 immediate_mj=51627.500 saved_mj=20600.000
+```
+
+## The protocol
+A command is one line. Times are milliseconds on the connection's clock, which starts at 0. Read the answers as you send, since the server waits for a client that doesn't.
+
+| Command | What it does | Answer |
+|-|-|-|
+| `call APP JOB WORK_MS BYTES WAIT_MS` | Starts a job that takes WORK_MS. All of its reply has to arrive within WAIT_MS of the call. | `accepted ID deadline=T` |
+| `call APP JOB WORK_MS BYTES urgent` | The same, but the deadline is the earliest that the server can promise. | `accepted ID deadline=T` |
+| `advance MS` | Moves the clock on. | The replies that have left by then, and `now T` |
+| `finish` | Moves the clock on until every reply has arrived. | The same |
+| `report` | Estimates the energy, as it will be once every accepted call is answered and the radio sleeps. It changes nothing. | `app` lines, two `radio` lines and `total` |
+| `radio WAKE_UJ ACTIVE_MW IDLE_MW TAIL_MS BYTES_PER_MS` | Describes the radio, before any call is accepted. The default, `300000 1700 1000 10000 1000`, is roughly LTE. | `ok` |
+| `bodies on`, `bodies off` | While on, as it is at first, each `reply` line is followed by BYTES of filler and a newline. | `ok` |
+
+A command that can't be carried out changes nothing, and gets one of these:
+- `refused too_soon shortest_wait=MS`: the job, its air time and the earlier promises don't leave room. The server keeps its bookings in their order, so on a crowded link it may refuse a call that a reshuffle could fit.
+- `refused too_many_calls` or `too_many_apps`: a phone can have 1,000 calls waiting, and 1,000 apps.
+- `refused past_end_of_clock`: the clock ends at 100,000,000,000 ms, which is about three years.
+- `refused radio_in_use`: a call has already been accepted.
+- `error usage: …`: an argument is wrong. A name has up to 32 ASCII letters, digits, `_`, `-` or `.`, and a reply up to 16 MiB. A radio's numbers go up to 10 J, 100 W, 100 W, an hour and 10 MB a millisecond, and its speed is at least 1.
+
+The connection is closed after a line that isn't a command or is over 256 bytes, and after ten minutes of silence. Blank lines are ignored.
+
+## When a reply leaves
+The link carries one whole reply at a time. Each accepted call gets a booking on it, as late as its deadline allows, and its reply leaves earlier only if that overruns no other booking. `why=` gives the reason:
+- `urgent`: it's urgent, and the link can carry it.
+- `burst`: the radio has just carried a call or another reply.
+- `awake`: the radio is idle but not yet asleep. Using it starts its tail again, so the reply is held instead if that would cost more than a wakeup and it can wait for a job that will finish after the radio sleeps.
+- `before_urgent`: its booking is in the way of an urgent reply.
+- `deadline`: it can't be held any longer.
+
+An app pays for its own time on the air. The apps in a burst, whether they called or were answered, pay equal parts of the wakeup before it and the idle time after it. The timing is a rule of thumb and not an optimum, so a saving can be negative, as when a large reply is held that could have filled idle time.
+
+## What's proved
+- A reply never leaves before its job has finished, and arrives by the deadline that was accepted. No call is still waiting at its deadline. Replies never overlap, and none is lost or sent twice.
+- A call is accepted exactly when it's within the limits and its wait covers the earliest arrival. If no other reply is on the air or booked when it would be, that's just the job's time plus its air time. An urgent call's deadline is that earliest arrival.
+- Each choice of the next reply leaves no urgent one waiting if the link could carry it, unless another urgent one goes. If a booking is in its way, the link is left unused only while that booking's job is still running.
+- In both bills, the apps' shares add up to the microjoule to the cost of the radio's wakeups, air time and idle time. The meter counts the idle time after every burst, including the last.
+
+The rest is only tested: that the phone acts on each of those choices, when other replies leave, the count of wakeups, which app pays what, that both bills are given the same calls, the parsing and printing of lines, and that connections don't affect each other. Generated sessions compare both bills with a model that steps through every millisecond. Overflow is checked at run time.
+
+## The code
+In src/, talk.stet handles a connection, with command.stet to parse and answer.stet to print. phone.stet joins the rest: timetable.stet keeps the deadlines, policy.stet chooses what leaves, meter.stet counts energy, and baseline.stet works out what sending at once would cost.
