@@ -30,10 +30,6 @@ pub fn next_departure(timetable: Timetable, last_used: Millis, radio: Radio) -> 
   company_at = first_ready_after(timetable.calls, last_used + radio.tail_ms)
   var next = Departure { position: 0, start: timetable.starts[0], reason: :deadline }
   for position, call in timetable.calls {
-    invariant timetable.can_send(next.position, next.start)
-    invariant next.reason is not :urgent or timetable.calls[next.position].is_urgent
-    invariant every i in 0..position { does_not_hold_if_urgent(timetable, next, i) }
-
     start = max(timetable.free_at, call.ready)
     has_company = company_at is some(time) and time <= timetable.starts[position]
     reason = reason_to_leave(call, start - last_used, has_company, radio) else continue

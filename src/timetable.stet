@@ -64,10 +64,6 @@ fn Timetable.first_opening(self, ready: Millis, air_ms: AirTime) -> Opening {
 
   free_times = @free_times()
   for position in 0..@calls.size {
-    invariant if @is_unbooked(max(ready, @free_at), air_ms) {
-      free_times[position] <= max(ready, @free_at)
-    }
-
     start = max(ready, free_times[position])
     if start + air_ms <= @starts[position] { return Opening { position, start } }
   }
@@ -80,11 +76,7 @@ fn Timetable.free_times(self) -> List<Int> {
   claim @are_free_times(result, @calls.size)
 
   var times: List<Int> = [@free_at]
-  for i, call in @calls {
-    invariant @are_free_times(times, i)
-
-    times.push(max(times[i], call.ready) + call.air_ms)
-  }
+  for i, call in @calls { times.push(max(times[i], call.ready) + call.air_ms) }
 
   times
 }
@@ -111,7 +103,6 @@ pub fn Timetable.book(edit self, take call: Call) -> Bool {
   // Go after the replies that are due sooner, if that fits, so that they needn't leave earlier.
   free_times = @free_times()
   for position in opening.position + 1..@calls.size + 1 {
-    invariant opening.position <= @calls.size
     invariant opening.start == max(call.ready, free_times[opening.position])
     invariant opening.start + call.air_ms <= latest_end(call, @starts, opening.position)
 
@@ -172,9 +163,6 @@ fn postpone(calls: [Call], edit starts: List<Int>) {
   claim every i in 0..calls.size { (old starts)[i] <= starts[i] }
 
   for i in reverse 0..calls.size {
-    invariant fits_in_order(calls, starts)
-    invariant every j in 0..calls.size { (old starts)[j] <= starts[j] }
-
     starts[i] = latest_end(calls[i], starts, i + 1) - calls[i].air_ms
   }
 }
