@@ -3,7 +3,7 @@
 ## Open questions about the spec
 - **Does a call wake the radio?** Here it does, since it comes from the phone. So a job that ends within the radio's idle time has little to save, and the savings come from longer jobs. Leaving the calls out would report larger savings than a phone would see.
 - **Who moves the simulated clock?** The client does, and each connection has its own. The same lines always get the same answers, and a day takes no time to replay.
-- **May an urgent reply break an earlier promise, or interrupt another reply?** Here it may not. It's promised the first time at which the link can carry it whole, and nothing accepted later can delay that.
+- **May an urgent reply break an earlier promise, or interrupt another reply?** Here it may not. It's promised the first time at which the link can carry it whole, and nothing accepted later can delay that. So an urgent call that comes just as held replies run out of time waits behind them.
 - **Who pays for a wakeup, and for the idle time after a burst?** The apps in that burst, in equal parts. Each app pays for its own time on the air.
 - **Does waking the radio take time?** Here it only takes energy. The server knows when it will send, so it's taken to page the phone that much earlier.
 

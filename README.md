@@ -87,7 +87,7 @@ An app pays for its own time on the air. The apps in a burst, whether they calle
 - Each choice of the next reply leaves no urgent one waiting if the link could carry it, unless another urgent one goes. If a booking is in its way, the link is left unused only while that booking's job is still running.
 - In both bills, the apps' shares add up to the microjoule to the cost of the radio's wakeups, air time and idle time. The meter counts the idle time after every burst, including the last.
 
-The rest is only tested: that the phone acts on each of those choices, when other replies leave, the count of wakeups, which app pays what, that both bills are given the same calls, the parsing and printing of lines, and that connections don't affect each other. Generated sessions compare both bills with a model that steps through every millisecond. Overflow is checked at run time.
+The rest is only tested: that the phone acts on each of those choices, when other replies leave, the counts of wakeups and of apps, which app pays what, that both bills are given the same calls, the parsing and printing of lines, and that connections don't affect each other. Generated sessions compare both bills with a model that steps through every millisecond. Overflow is checked at run time.
 
 ## The code
 In src/, talk.stet handles a connection, with command.stet to parse and answer.stet to print. phone.stet joins the rest: timetable.stet keeps the deadlines, policy.stet chooses what leaves, meter.stet counts energy, and baseline.stet works out what sending at once would cost.

@@ -129,6 +129,13 @@ pub fn Timetable.book(edit self, take call: Call) -> Bool {
 
 // Whether this reply can leave at `start` without breaking any deadline.
 pub fn Timetable.can_send(self, position: Size, start: Int) -> Bool {
+  // A finished reply is never kept off a free link unless it would overrun another's booking.
+  claim if position < @calls.size and max(@free_at, @calls[position].ready) <= start {
+    result
+      or start > @starts[position]
+      or any other in 0..position { start + @calls[position].air_ms > @starts[other] }
+  }
+
   if position >= @calls.size { return false }
   call = @calls[position]
   latest = if position == 0 { @starts[0] } else { @starts[0] - call.air_ms }
