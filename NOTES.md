@@ -20,5 +20,6 @@
 - A reply takes at least 1 ms on the air, even if it's empty.
 - A use at the very last millisecond of the tail needs no wakeup.
 - When a burst's cost doesn't divide evenly, the apps that joined it first pay the odd microjoules.
+- A new booking goes in the last place that fits and that follows a reply which is due no later. If there's no such place, it goes in the first that fits.
 - Replies that could leave at the same moment go urgent first, and then in the order of their bookings.
 - Calls that are still waiting when their connection closes are dropped with it.

@@ -40,6 +40,14 @@ test "held replies leave when a call wakes the radio, but not when one is refuse
   expect summary(phone.advance(0)) == "a 600 burst"
 }
 
+test "a call that comes while a reply is on the air doesn't cut the burst short" {
+  var phone = Phone.new(slow)
+  phone.call("a", 0, 200, :urgent)
+  expect summary(phone.advance(10)) == "a 0 urgent"
+  phone.call("b", 0, 10, :up_to(5000))
+  expect summary(phone.finish()) == "b 200 burst"
+}
+
 test "urgent replies that finish together are promised one time after another" {
   var phone = Phone.new(slow)
   expect ["a", "b", "c"].map(app => phone.accept(request(app, 5, 10, :urgent)).deadline)

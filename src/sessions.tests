@@ -2,6 +2,7 @@
 // model here steps through every millisecond, and shares no code with the meter or the baseline.
 import ./meter { Bill }
 import ./phone { Phone, Reply, Report, Request }
+import ./phone_model { PhoneModel }
 import ./radio { Radio }
 import ./timetable { Call }
 
@@ -103,6 +104,32 @@ test "an urgent reply waits only for the link" (steps: List<Step>, tail: TailMs)
       })
     }
   }
+}
+
+// Each reply's id, when it leaves and why.
+fn modeled_departures(steps: [Step], radio: Radio) -> List<(Int, Int, Text)> {
+  var model = PhoneModel { radio }
+  for step in steps {
+    match step {
+      :call(app, work_ms, size, wait) => _ = model.call(app.name, work_ms, size, wait)
+      :urgent(app, work_ms, size) => _ = model.call(app.name, work_ms, size, none)
+      :advance(elapsed) => _ = model.advance(elapsed)
+    }
+  }
+
+  _ = model.finish()
+  model.sent.map(sent => (sent.job.id, sent.start, sent.why))
+}
+
+test "each reply leaves when a plain phone would send it, and for the same reason" (
+  steps: List<Step>,
+  tail: TailMs,
+  wake_uj: Short,
+) {
+  radio = Radio { ..radio_with(tail), wake_uj }
+  replies = play(steps, radio).replies
+  expect replies.map(reply => (reply.call.id, Int(reply.start), Text(reply.reason.name)))
+    == modeled_departures(steps, radio)
 }
 
 // One app's use of the radio. A call takes no time.

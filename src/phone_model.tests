@@ -1,0 +1,138 @@
+// A slow, plain phone, written from README.md and NOTES.md. It steps through every millisecond,
+// stores no bookings, and shares no code with the timetable, the policy or the real phone.
+import ./radio { Radio }
+
+pub data Job {
+  id: Int,
+  app: Text,
+  size: Int,
+  called: Int,
+  ready: Int,
+  air_ms: Int,
+  due: Int,
+  is_urgent: Bool,
+}
+
+pub data Sent { job: Job, start: Int, why: Text }
+
+pub type Outcome = accepted(Job) | too_soon(shortest_wait: Int)
+
+pub data PhoneModel {
+  radio: Radio,
+  now: Int = 0,
+  accepted: List<Job> = [],
+  waiting: List<Job> = [],  // in the order of their bookings
+  sent: List<Sent> = [],
+}
+
+// Returns when the last of these replies would arrive if they left in order, and none before
+// `from`. It's none if any would be late.
+fn end_of(jobs: [Job], from: Int) -> Int? {
+  var time = from
+  for job in jobs {
+    time = max(time, job.ready) + job.air_ms
+    if time > job.due { return none }
+  }
+
+  time
+}
+
+fn are_in_time(jobs: [Job], from: Int) -> Bool { end_of(jobs, from) is not none }
+
+fn PhoneModel.last_arrival(self) -> Int {
+  if @sent.last() is some(last) { last.start + last.job.air_ms } else { 0 }
+}
+
+// Returns when the job's reply could arrive from this place in the order, or none if it would make
+// another late.
+fn PhoneModel.arrival_from(self, job: Job, place: Int) -> Int? {
+  turn = try end_of(@waiting[..place], max(@now, @last_arrival()))
+  arrival = max(turn, job.ready) + job.air_ms
+  if are_in_time(@waiting[place..], arrival) { arrival } else { none }
+}
+
+// An urgent call has no `wait`.
+pub fn PhoneModel.call(edit self, app: Str, work_ms: Int, size: Int, wait: Int?) -> Outcome {
+  var air_ms = 1
+  while air_ms * @radio.bytes_per_ms < size { air_ms += 1 }
+
+  var job = Job {
+    id: @accepted.size + 1,
+    app,
+    size,
+    called: @now,
+    ready: @now + work_ms,
+    air_ms,
+    due: @now + (wait else 0),
+    is_urgent: wait is none,
+  }
+
+  arrivals = List.filled_by(@waiting.size + 1, place => @arrival_from(job, place))
+  earliest = arrivals.filter_map(arrival => arrival).min() else panic("the last place always fits")
+  if job.is_urgent { job.due = earliest }
+  if job.due < earliest { return :too_soon(earliest - @now) }
+
+  places = List
+    .filled_by(arrivals.size, place => place)
+    .filter(place => arrivals[place] is some(arrival) and arrival <= job.due)
+  place = places.last_where(each => each > 0 and @waiting[each - 1].due <= job.due) else places[0]
+  @waiting.insert(place, job)
+  @accepted.push(job)
+  :accepted(job)
+}
+
+pub fn PhoneModel.advance(edit self, elapsed: Int) -> List<Sent> {
+  already_sent = @sent.size
+  @use_link()
+  for _ in 0..elapsed {
+    @now += 1
+    @use_link()
+  }
+
+  copy @sent[already_sent..]
+}
+
+pub fn PhoneModel.finish(edit self) -> List<Sent> {
+  var replies = @advance(0)
+  while not @waiting.is_empty() or @now < @last_arrival() { replies.append(@advance(1)) }
+  replies
+}
+
+fn PhoneModel.use_link(edit self) {
+  if @waiting.is_empty() or @now < @last_arrival() { return }
+  (place, why) = @choose() else return
+  job = @waiting.remove(place)
+  @sent.push(Sent { job, start: @now, why })
+}
+
+// Returns the place of the reply that leaves in this millisecond, and why.
+fn PhoneModel.choose(self) -> (Int, Text)? {
+  for place, job in @waiting {
+    if job.is_urgent and @can_leave(place) { return (place, "urgent") }
+  }
+
+  last_used = max(@last_arrival(), @accepted.last()?.called else 0)
+  sleeps_at = last_used + @radio.tail_ms
+  for place, job in @waiting {
+    if not @can_leave(place) or @now > sleeps_at { continue }
+    if @now == last_used { return (place, "burst") }
+
+    is_costly = (@now - last_used) * @radio.idle_mw > @radio.wake_uj
+    has_company = @waiting.any(other => {
+      other.ready > sleeps_at and are_in_time(@waiting[place..], other.ready)
+    })
+
+    if not (is_costly and has_company) { return (place, "awake") }
+  }
+
+  is_urgent_waiting = @waiting.any(job => job.is_urgent and job.ready <= @now)
+  if is_urgent_waiting and @can_leave(0) { return (0, "before_urgent") }
+  if not are_in_time(@waiting, @now + 1) { return (0, "deadline") }
+  none
+}
+
+// A reply may go out of turn if it would be over before the first booking.
+fn PhoneModel.can_leave(self, place: Int) -> Bool {
+  job = @waiting[place]
+  job.ready <= @now and (place == 0 or are_in_time(@waiting, @now + job.air_ms))
+}
