@@ -1,9 +1,10 @@
-// Plays generated sessions, and checks what came out against the rules in NOTES.md. The energy
-// model here steps through every millisecond, and shares no code with the meter or the baseline.
+// Plays generated sessions, and checks what came out against the rules in NOTES.md, and against
+// the plain models of the phone and its radio.
 import ./meter { Bill }
 import ./phone { Phone, Reply, Report, Request }
 import ./phone_model { PhoneModel }
 import ./radio { Radio }
+import ./radio_model { BillModel, Use, call_at, reply_at }
 import ./timetable { Call }
 
 // The numbers are small, so that jobs, deadlines and tails often meet.
@@ -24,10 +25,23 @@ fn radio_with(tail_ms: TailMs) -> Radio {
 
 // `due` is the deadline that the client asked for, or for an urgent call the one it was promised.
 data Accepted { call: Call, time: Int, ready: Int, air_ms: Int, due: Int }
-data Session { accepted: List<Accepted>, replies: List<Reply>, report: Report }
+
+data Session {
+  accepted: List<Accepted> = [],
+  replies: List<Reply> = [],
+  radio_uses: List<Use> = [],  // the calls and the replies, as they happened
+  report: Report,
+}
+
+fn Session.receive(edit self, replies: [Reply]) {
+  @replies.extend(replies)
+  for reply in replies {
+    @radio_uses.push(reply_at(reply.call.app, reply.start, reply.call.air_ms))
+  }
+}
 
 fn play(steps: [Step], radio: Radio, ticks_by_one: Bool = false) -> Session {
-  var phone = Phone.new(radio), accepted = List<Accepted>(), replies = List<Reply>()
+  var phone = Phone.new(radio), session = Session { report: phone.report() }
   for step in steps {
     request = match step {
       :call(app, work_ms, size, wait) => Request {
@@ -45,9 +59,9 @@ fn play(steps: [Step], radio: Radio, ticks_by_one: Bool = false) -> Session {
         wait: :urgent,
       }
       :advance(elapsed) => {
-        replies.append(phone.advance(if ticks_by_one { 0 } else { elapsed }))
+        session.receive(phone.advance(if ticks_by_one { 0 } else { elapsed }))
         if ticks_by_one {
-          for _ in 0..elapsed { replies.append(phone.advance(1)) }
+          for _ in 0..elapsed { session.receive(phone.advance(1)) }
         }
 
         continue
@@ -55,7 +69,8 @@ fn play(steps: [Step], radio: Radio, ticks_by_one: Bool = false) -> Session {
     }
 
     call = phone.accept(request) catch :too_soon(_) { continue }
-    accepted.push(Accepted {
+    session.radio_uses.push(call_at(request.app, phone.now))
+    session.accepted.push(Accepted {
       call,
       time: phone.now,
       ready: phone.now + request.work_ms,
@@ -64,9 +79,9 @@ fn play(steps: [Step], radio: Radio, ticks_by_one: Bool = false) -> Session {
     })
   }
 
-  report = phone.report()
-  replies.append(phone.finish())
-  Session { accepted, replies, report }
+  session.report = phone.report()
+  session.receive(phone.finish())
+  session
 }
 
 fn Session.start_of(self, accepted: Accepted) -> Int {
@@ -132,82 +147,20 @@ test "each reply leaves when a plain phone would send it, and for the same reaso
     == modeled_departures(steps, radio)
 }
 
-// One app's use of the radio. A call takes no time.
-data Use { app: Text, start: Int, end: Int }
-
-// An app's share is kept in sixths of a microjoule, which any number of the apps can split evenly.
-data Model {
-  wakeups: Int = 0,
-  active_ms: Int = 0,
-  idle_ms: Int = 0,
-  bursts: Int = 0,
-  sixths: Map<Text, Int> = Map(),
-}
-
-fn Model.charge(edit self, apps: Set<Text>, energy: Int) {
-  for app in apps { @sixths.get_or_insert(app, 0) += energy * 6 / apps.size }
-}
-
-fn run_model(radio_uses: [Use], radio: Radio) -> Model {
-  var model = Model {}, burst = Set<Text>(), overhead = 0, was_on_air = false, sleeps_at = -1
-  for time in 0..=(radio_uses.map(each_use => each_use.end).max() else 0) + radio.tail_ms {
-    starting = radio_uses.filter(each_use => each_use.start == time)
-    if not starting.is_empty() and not was_on_air {
-      model.charge(burst, overhead)
-      model.bursts += 1
-      burst = Set()
-      overhead = if time > sleeps_at { radio.wake_uj } else { 0 }
-      if time > sleeps_at { model.wakeups += 1 }
-    }
-
-    for each_use in starting {
-      burst.add(each_use.app)
-      sleeps_at = max(sleeps_at, each_use.end + radio.tail_ms)
-    }
-
-    on_air = radio_uses.filter(each_use => each_use.start <= time < each_use.end)
-    expect on_air.size <= 1
-    was_on_air = not on_air.is_empty()
-    if on_air.first() is some(sending) {
-      model.active_ms += 1
-      model.sixths.get_or_insert(sending.app, 0) += radio.active_mw * 6
-    } else if time < sleeps_at {
-      model.idle_ms += 1
-      overhead += radio.idle_mw
-    }
-  }
-
-  model.charge(burst, overhead)
-  model
-}
-
-fn expect_agreement(bill: Bill, model: Model) {
+fn expect_agreement(bill: Bill, model: BillModel) {
   expect (bill.wakeups, bill.active_ms, bill.idle_ms)
     == (model.wakeups, model.active_ms, model.idle_ms)
-  expect bill.total() * 6 == model.sixths.values().sum()
-  expect bill.shares.size == model.sixths.size
-  for app, share in bill.shares {
-    // Each burst rounds an app's share by less than a microjoule.
-    expect (share * 6 - model.sixths[app]).abs() < 6 * model.bursts
-  }
+  expect bill.total() == model.shares.values().sum()
+  expect bill.shares == model.shares
 }
 
 test "both bills agree with a model of the radio" (steps: List<Step>, tail: TailMs) {
   radio = radio_with(tail)
   session = play(steps, radio)
-  calls = session.accepted.map(each => Use { app: each.call.app, start: each.time, end: each.time })
+  immediate = radio_model.in_turn(session.accepted.flat_map(each => {
+    [call_at(each.call.app, each.time), reply_at(each.call.app, each.ready, each.air_ms)]
+  }))
 
-  var timed = copy calls, immediate = copy calls, free_at = 0
-  for accepted in session.accepted.sorted_by(each => each.ready) {
-    app = accepted.call.app
-    timed_start = session.start_of(accepted)
-    timed.push(Use { app, start: timed_start, end: timed_start + accepted.air_ms })
-
-    start = max(free_at, accepted.ready)
-    free_at = start + accepted.air_ms
-    immediate.push(Use { app, start, end: free_at })
-  }
-
-  expect_agreement(session.report.timed, run_model(timed, radio))
-  expect_agreement(session.report.immediate, run_model(immediate, radio))
+  expect_agreement(session.report.timed, radio_model.bill_for(session.radio_uses, radio))
+  expect_agreement(session.report.immediate, radio_model.bill_for(immediate, radio))
 }
