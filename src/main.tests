@@ -1,6 +1,7 @@
 // These tests run the real main on a simulated network, and check what a client sees.
 import tasks
 import server/scenarios { checkpoint, send_sigterm, write_bytes, write_bytes_until }
+import ./server_model { Exchange, Script }
 
 fn with_server(scenario: fn()) {
   scenarios.run(main, settings: ["--listen", "127.0.0.1:8090"], scenario)
@@ -86,6 +87,12 @@ test "the example in the README" with scenarios {
   })
 }
 
+test "every line of a generated session gets the model's answer" (script: Script) with scenarios {
+  with_server(() => {
+    for Exchange { line, answer } in script.exchanges() { expect send("a", line) == answer }
+  })
+}
+
 test "a loss is reported as a negative saving" with scenarios {
   with_server(() => {
     report = send("a", "call a job 1000 5000000 60000\ncall b job 10500 1 60000\nreport")
@@ -160,6 +167,32 @@ test "phones that call at the same time don't affect each other" with scenarios 
       times = "sent={29999 + i} arrives=3000{i} held={9999 + i}"
       expect answer == "reply 1 app{i} job bytes=1000 {times} why=deadline\nnow 3000{i}"
     }
+  })
+}
+
+type PieceSize = Int where 1 <= it <= 200
+
+// Sends the text in pieces, which needn't end where its lines do, and returns all that comes back.
+fn send_in_pieces(connection: Str, text: Str, piece_size: PieceSize) -> Text {
+  var received = ""
+  for piece in text.bytes.chunks(piece_size) {
+    received.add(write_bytes(connection, piece, 100ms).bytes().utf8_lossy())
+  }
+
+  received
+}
+
+test "generated sessions at the same time each get the answers that they'd get alone" (
+  clients: [(Script, PieceSize); 3],
+) with scenarios {
+  sessions = clients.map(((script, _)) => script.exchanges())
+  with_server(() => {
+    received = simulate(only: [], () => tasks.map_index(clients.size, i => {
+      lines = sessions[i].map(each => "{each.line}\n").join("")
+      send_in_pieces("phone-{i}", lines, clients[i].1)
+    }))
+
+    expect received == sessions.map(session => session.map(each => "{each.answer}\n").join(""))
   })
 }
 

@@ -1,6 +1,9 @@
 // A slow, plain phone, written from README.md and NOTES.md. It steps through every millisecond,
 // stores no bookings, and shares no code with the timetable, the policy or the real phone.
 import ./radio { Radio }
+import ./radio_model { Use }
+
+pub const last_time = 100_000_000_000
 
 pub data Job {
   id: Int,
@@ -15,7 +18,7 @@ pub data Job {
 
 pub data Sent { job: Job, start: Int, why: Text }
 
-pub type Outcome = accepted(Job) | too_soon(shortest_wait: Int)
+pub type Outcome = accepted(Job) | too_soon(shortest_wait: Int) | too_late
 
 pub data PhoneModel {
   radio: Radio,
@@ -23,6 +26,7 @@ pub data PhoneModel {
   accepted: List<Job> = [],
   waiting: List<Job> = [],  // in the order of their bookings
   sent: List<Sent> = [],
+  radio_uses: List<Use> = [],
 }
 
 // Returns when the last of these replies would arrive if they left in order, and none before
@@ -70,6 +74,7 @@ pub fn PhoneModel.call(edit self, app: Str, work_ms: Int, size: Int, wait: Int?)
   arrivals = List.filled_by(@waiting.size + 1, place => @arrival_from(job, place))
   earliest = arrivals.filter_map(arrival => arrival).min() else panic("the last place always fits")
   if job.is_urgent { job.due = earliest }
+  if max(job.due, earliest) > last_time { return :too_late }
   if job.due < earliest { return :too_soon(earliest - @now) }
 
   places = List
@@ -78,14 +83,16 @@ pub fn PhoneModel.call(edit self, app: Str, work_ms: Int, size: Int, wait: Int?)
   place = places.last_where(each => each > 0 and @waiting[each - 1].due <= job.due) else places[0]
   @waiting.insert(place, job)
   @accepted.push(job)
+  @radio_uses.push(radio_model.call_at(app, @now))
   :accepted(job)
 }
 
 pub fn PhoneModel.advance(edit self, elapsed: Int) -> List<Sent> {
   already_sent = @sent.size
+  end = @now + elapsed
   @use_link()
-  for _ in 0..elapsed {
-    @now += 1
+  while @now < end {
+    @now = if @waiting.is_empty() { end } else { @now + 1 }
     @use_link()
   }
 
@@ -103,6 +110,7 @@ fn PhoneModel.use_link(edit self) {
   (place, why) = @choose() else return
   job = @waiting.remove(place)
   @sent.push(Sent { job, start: @now, why })
+  @radio_uses.push(radio_model.reply_at(job.app, @now, job.air_ms))
 }
 
 // Returns the place of the reply that leaves in this millisecond, and why.

@@ -18,6 +18,7 @@ type Step =
   | call(app: App, work: Short, size: Bytes, wait: Long)
   | urgent(app: App, work: Short, size: Bytes)
   | advance(Short)
+  | finish
 
 fn radio_with(tail_ms: TailMs) -> Radio {
   Radio { wake_uj: 11, active_mw: 7, idle_mw: 5, tail_ms, bytes_per_ms: 2 }
@@ -64,6 +65,10 @@ fn play(steps: [Step], radio: Radio, ticks_by_one: Bool = false) -> Session {
           for _ in 0..elapsed { session.receive(phone.advance(1)) }
         }
 
+        continue
+      }
+      :finish => {
+        session.receive(phone.finish())
         continue
       }
     }
@@ -129,6 +134,7 @@ fn modeled_departures(steps: [Step], radio: Radio) -> List<(Int, Int, Text)> {
       :call(app, work_ms, size, wait) => _ = model.call(app.name, work_ms, size, wait)
       :urgent(app, work_ms, size) => _ = model.call(app.name, work_ms, size, none)
       :advance(elapsed) => _ = model.advance(elapsed)
+      :finish => _ = model.finish()
     }
   }
 
