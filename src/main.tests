@@ -156,6 +156,40 @@ test "a call with bad arguments gets the usage" with scenarios {
   })
 }
 
+test "each limit on a line is accepted, and one more isn't" with scenarios {
+  with_server(() => {
+    most = [10_000_000, 100_000, 100_000, 3_600_000, 10_000_000]
+    expect send("a", "radio {most.map(number => "{number}").join(" ")}") == "ok"
+    for over in 0..most.size {
+      numbers = List.filled_by(most.size, i => "{most[i] + if i == over { 1 } else { 0 }}")
+      expect send("a", "radio {numbers.join(" ")}")
+        == "error usage: radio WAKE_UJ ACTIVE_MW IDLE_MW TAIL_MS BYTES_PER_MS"
+    }
+
+    name = "Az09_-.".pad_end(32, 'x')
+    expect send("a", "call {name} {name} 99999999998 16777216 100000000000")
+      == "accepted 1 deadline=100000000000"
+    expect send("a", "advance ".pad_end(256, '0')) == "now 0"
+    expect send("a", "advance ".pad_end(257, '0')) == "error line too long"
+  })
+}
+
+test "a call past a phone's limits is refused, and is on neither bill" with scenarios {
+  with_server(() => {
+    _ = send("a", "bodies off")
+    for i in 1..=1000 {
+      expect send("a", "call app{i} job 0 0 9000") == "accepted {i} deadline=9000"
+    }
+
+    report = send("a", "report")
+    expect send("a", "call app1 job 0 0 9000") == "refused too_many_calls"
+    expect send("a", "finish").ends_with("now 1000")
+    expect send("a", "call another job 0 0 9000") == "refused too_many_apps"
+    expect send("a", "report") == report
+    expect send("a", "call app1 job 0 0 9000") == "accepted 1001 deadline=10000"
+  })
+}
+
 test "phones that call at the same time don't affect each other" with scenarios {
   with_server(() => {
     answers = simulate(only: [], () => tasks.map_index(3, i => {
@@ -231,6 +265,9 @@ test "a line that isn't a command, or is too long, closes the connection" with s
   with_server(() => {
     unknown = write_bytes("a", "hello\nadvance 1\n", 1s)
     expect unknown.bytes() == "error not a command\n" and unknown.is_closed()
+
+    not_text = write_bytes("c", concat(["advance ", [0xff], "\n"]), 1s)
+    expect not_text.bytes() == "error not a command\n" and not_text.is_closed()
 
     long = write_bytes("b", "advance {"0".repeat(300)}\n", 1s)
     expect long.bytes() == "error line too long\n" and long.is_closed()

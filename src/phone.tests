@@ -70,6 +70,14 @@ test "a later call can't delay an urgent reply" {
   expect summary(phone.finish()) == "a 20 urgent, b 30 burst"
 }
 
+test "an urgent reply leaves before its promised time if a booking ahead of it has gone" {
+  var phone = Phone.new(slow)
+  phone.call("a", 50, 10, :up_to(60))
+  phone.call("b", 0, 20, :up_to(90))
+  expect phone.accept(request("c", 45, 20, :urgent)).deadline == 100
+  expect summary(phone.advance(60)) == "b 0 burst, a 50 awake, c 60 urgent"
+}
+
 test "only so many calls can wait" {
   var phone = Phone.new(slow)
   for i in 0..max_waiting_calls { phone.call("a", i, 1, :urgent) }
