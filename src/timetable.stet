@@ -3,6 +3,8 @@
 // The link carries one whole reply at a time. Each reply is booked as late as its deadline and the
 // later bookings allow, which is how long it can be held. It may leave earlier if it would be over
 // before the first booking. This module keeps the deadlines, whatever the policy that uses it.
+part proofs/timetable
+
 import ./clock { Millis }
 import ./radio { AirTime, ReplySize }
 
@@ -26,6 +28,14 @@ pub spec fn fits_in_order(calls: [Call], starts: [Int]) -> Bool {
     and every i in 1..calls.size { starts[i - 1] + calls[i - 1].air_ms <= starts[i] }
 }
 
+// Whether each reply would end at its deadline, or just as the next one starts.
+spec fn is_as_late_as_possible(calls: [Call], starts: [Int]) -> Bool {
+  starts.size == calls.size and every i in 0..calls.size {
+    starts[i] + calls[i].air_ms == calls[i].deadline
+      or (i + 1 < calls.size and starts[i] + calls[i].air_ms == starts[i + 1])
+  }
+}
+
 pub type Timetable {
   pub readonly calls: List<Call> = [],
   pub readonly starts: List<Int> = [],  // when each call's reply leaves, at the latest
@@ -34,6 +44,9 @@ pub type Timetable {
   // There's always a way to keep every deadline that was accepted.
   claim fits_in_order(@calls, @starts)
   claim every start in @starts { @free_at <= start }
+
+  // No reply is booked earlier than it has to be.
+  claim is_as_late_as_possible(@calls, @starts)
 
 pub fn Timetable.new() -> Timetable { Timetable {} }
 
@@ -44,12 +57,28 @@ pub fn Timetable.earliest_arrival(self, ready: Millis, air_ms: AirTime) -> Int {
   // Only another booking can delay it.
   claim if @is_unbooked(max(ready, @free_at), air_ms) { result == max(ready, @free_at) + air_ms }
 
+  // It passes over no gap between the bookings that's long enough. Nor would there be one if they
+  // were moved to any other times that keep their order and their deadlines.
+  claim every start in max(ready, @free_at)..result - air_ms { not @is_unbooked(start, air_ms) }
+  claim @is_soonest(result - air_ms, ready, air_ms)
+
+  prove every start: Int {
+    if @is_unbooked(start, air_ms) { @leaves_room(@starts, start, air_ms) }
+  }
+
   @first_opening(ready, air_ms).start + air_ms
 }
 
 pub spec fn Timetable.is_unbooked(self, start: Int, air_ms: Int) -> Bool {
   every i in 0..@calls.size {
     @starts[i] + @calls[i].air_ms <= start or start + air_ms <= @starts[i]
+  }
+}
+
+// Whether the waiting replies could leave at `starts`, with the link free for `air_ms` at `start`.
+pub spec fn Timetable.leaves_room(self, starts: [Int], start: Int, air_ms: Int) -> Bool {
+  fits_in_order(@calls, starts) and every i in 0..@calls.size {
+    @free_at <= starts[i] and (starts[i] + @calls[i].air_ms <= start or start + air_ms <= starts[i])
   }
 }
 
@@ -61,14 +90,28 @@ fn Timetable.first_opening(self, ready: Millis, air_ms: AirTime) -> Opening {
   claim result.start == max(ready, @free_times()[result.position])
   claim result.position == @calls.size or result.start + air_ms <= @starts[result.position]
   claim if @is_unbooked(max(ready, @free_at), air_ms) { result.start == max(ready, @free_at) }
+  claim @is_soonest(result.start, ready, air_ms)
 
   free_times = @free_times()
   for position in 0..@calls.size {
+    invariant every passed in 0..position {
+      max(ready, free_times[passed]) + air_ms > @starts[passed]
+    }
+
+    proof first_opening_is_soonest(self, free_times, position, ready, air_ms)
     start = max(ready, free_times[position])
     if start + air_ms <= @starts[position] { return Opening { position, start } }
   }
 
+  proof first_opening_is_soonest(self, free_times, @calls.size, ready, air_ms)
   Opening { position: @calls.size, start: max(ready, free_times[@calls.size]) }
+}
+
+// Whether no way of timing the waiting replies has room for a new one before `time`.
+pub spec fn Timetable.is_soonest(self, time: Int, ready: Int, air_ms: Int) -> Bool {
+  every starts: List<Int> {
+    every start in max(ready, @free_at)..time { not @leaves_room(starts, start, air_ms) }
+  }
 }
 
 // Returns when the link would be free after the first 0, 1, 2, … replies, if none were held.
@@ -166,7 +209,7 @@ pub fn Timetable.wait_until(edit self, time: Millis) {
 // Moves every booking as late as it can go.
 fn postpone(calls: [Call], edit starts: List<Int>) {
   proved require fits_in_order(calls, starts)
-  claim fits_in_order(calls, starts)
+  claim fits_in_order(calls, starts) and is_as_late_as_possible(calls, starts)
   claim every i in 0..calls.size { (old starts)[i] <= starts[i] }
 
   for i in reverse 0..calls.size {

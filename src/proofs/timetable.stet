@@ -1,0 +1,70 @@
+part of timetable
+
+// However the waiting replies are timed, each leaves between its turn and its booking.
+proof fn leaves_after_its_turn(timetable: Timetable, times: [Int], starts: [Int], at: Int) {
+  require timetable.are_free_times(times, timetable.calls.size)
+  require fits_in_order(timetable.calls, starts) and 0 <= at < starts.size
+  require timetable.free_at <= starts[0]
+  claim times[at] <= starts[at]
+
+  if at > 0 { leaves_after_its_turn(timetable, times, starts, at - 1) }
+}
+
+proof fn leaves_by_its_booking(timetable: Timetable, starts: [Int], at: Int) {
+  require fits_in_order(timetable.calls, starts) and 0 <= at < starts.size
+  claim starts[at] <= timetable.starts[at]
+  decreases starts.size - at
+
+  if at + 1 < starts.size { leaves_by_its_booking(timetable, starts, at + 1) }
+}
+
+// If a new reply can't go ahead of any of the first `position` bookings, it follows them all.
+proof fn follows_what_it_cannot_pass(
+  timetable: Timetable,
+  times: [Int],
+  position: Int,
+  starts: [Int],
+  start: Int,
+  air_ms: Int,
+) {
+  require timetable.are_free_times(times, timetable.calls.size)
+  require 0 <= position <= timetable.calls.size
+  require timetable.free_at <= start and timetable.leaves_room(starts, start, air_ms)
+  require every passed in 0..position {
+    start < times[passed] or start + air_ms > timetable.starts[passed]
+  }
+
+  claim times[position] <= start
+
+  if position > 0 {
+    follows_what_it_cannot_pass(timetable, times, position - 1, starts, start, air_ms)
+    leaves_after_its_turn(timetable, times, starts, position - 1)
+    leaves_by_its_booking(timetable, starts, position - 1)
+  }
+}
+
+proof fn first_opening_is_soonest(
+  timetable: Timetable,
+  times: [Int],
+  position: Int,
+  ready: Int,
+  air_ms: Int,
+) {
+  require timetable.are_free_times(times, timetable.calls.size)
+  require 0 <= position <= timetable.calls.size
+  require every passed in 0..position {
+    max(ready, times[passed]) + air_ms > timetable.starts[passed]
+  }
+
+  claim timetable.is_soonest(max(ready, times[position]), ready, air_ms)
+
+  prove every starts: List<Int> {
+    every start in max(ready, timetable.free_at)..times[position] {
+      not timetable.leaves_room(starts, start, air_ms)
+    }
+  } by {
+    if timetable.leaves_room(starts, start, air_ms) {
+      follows_what_it_cannot_pass(timetable, times, position, starts, start, air_ms)
+    }
+  }
+}
