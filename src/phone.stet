@@ -1,8 +1,10 @@
 // One simulated phone, which belongs to one connection. Nothing here waits or uses a port.
+part promises, proofs/promises
+
 import ./baseline { Baseline }
 import ./clock { Millis, end_of_clock }
 import ./meter { Bill, Meter }
-import ./policy { Reason }
+import ./policy { Departure, Reason }
 import ./radio { Radio, ReplySize }
 import ./timetable { Call, Timetable }
 
@@ -15,10 +17,6 @@ pub type Wait = urgent | up_to(Millis)
 pub data Request { app: Text, job: Text, work_ms: Millis, size: ReplySize, wait: Wait }
 
 pub data Reply { call: Call, start: Millis, reason: Reason }
-
-pub spec fn Reply.is_on_time(self) -> Bool {
-  @call.ready <= @start and @start + @call.air_ms <= @call.deadline
-}
 
 pub type Refusal =
   | too_soon(shortest_wait: Int)
@@ -36,7 +34,11 @@ pub type Phone {
   meter: Meter,
   baseline: Baseline,
 }
-  claim @now <= @timetable.free_at
+  // The link is taken only while a reply is on the air.
+  claim @timetable.free_at == max(@now, @last_used)
+
+  // An id is never used twice.
+  claim every call in @timetable.calls { call.id <= @accepted_count }
 
   // No call is still waiting at its deadline.
   claim every call in @timetable.calls { @now < call.deadline }
@@ -122,6 +124,12 @@ pub fn Phone.advance(edit self, elapsed: Millis) -> List<Reply> {
     @now == old @now + elapsed and sends(old @timetable, result, @timetable)
   }
 
+  claim if succeeds {
+    every reply in result { reply.start <= @now }
+  }
+
+  claim if succeeds { holds_no_urgent_reply(old @timetable, result, @now + 1) }
+
   time = on_clock(@now + elapsed)
   replies = @send_until(time)
   @timetable.wait_until(time)
@@ -132,6 +140,10 @@ pub fn Phone.advance(edit self, elapsed: Millis) -> List<Reply> {
 // Moves the clock on until every reply has arrived, and returns those that hadn't left.
 pub fn Phone.finish(edit self) -> List<Reply> {
   claim sends(old @timetable, result, @timetable) and @timetable.calls.is_empty()
+  claim holds_no_urgent_reply(old @timetable, result, @now + 1)
+
+  // The clock stops as the last reply arrives.
+  claim @now == free_after(old @timetable, result)
 
   replies = @send_until(end_of_clock)
   @now = @timetable.free_at
@@ -148,33 +160,30 @@ pub fn Phone.report(self) -> Report {
   Report { timed: finished.meter.final_bill(), immediate: (copy @baseline).final_bill() }
 }
 
-// Each call is either answered once or still waiting. The replies are on time, and never overlap.
-spec fn sends(before: Timetable, replies: [Reply], after: Timetable) -> Bool {
-  is_permutation(before.calls, replies.map(reply => reply.call) + after.calls)
-    and before.free_at <= after.free_at
-    and every reply in replies {
-      reply.is_on_time()
-        and before.free_at <= reply.start
-        and reply.start + reply.call.air_ms <= after.free_at
-    }
-    and every i in 1..replies.size {
-      replies[i - 1].start + replies[i - 1].call.air_ms <= replies[i].start
-    }
-}
-
 fn Phone.send_until(edit self, time: Millis) -> List<Reply> {
   claim sends(old @timetable, result, @timetable) and @now == old @now
   claim @timetable.calls.is_empty() or time < @timetable.starts[0]
+  claim every reply in result { reply.start <= time }
+  claim holds_no_urgent_reply(old @timetable, result, time + 1)
+  claim @timetable.free_at == free_after(old @timetable, result)
 
   var replies = List<Reply>()
   while policy.next_departure(@timetable, @last_used, @radio) is some(next) {
     invariant sends(old @timetable, replies, @timetable)
+    invariant is_what_remains(old @timetable, replies, @timetable)
+    invariant holds_no_urgent_reply(old @timetable, replies, @timetable.free_at)
+    invariant every reply in replies { reply.start <= time }
+    invariant @timetable.free_at == free_after(old @timetable, replies)
 
+    proof waits_for_departure(old @timetable, replies, @timetable, next)
     if next.start > time { break }
+    spec waiting = @timetable
     call = @timetable.send(next.position, next.start)
     @last_used = @timetable.free_at
     @meter.record(call.app, next.start, call.air_ms)
-    replies.push(Reply { call, start: next.start, reason: next.reason })
+    reply = Reply { call, start: next.start, reason: next.reason }
+    proof departs(old @timetable, replies, waiting, next, reply, @timetable)
+    replies.push(reply)
   }
 
   replies

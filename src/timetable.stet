@@ -48,6 +48,10 @@ pub type Timetable {
   // No reply is booked earlier than it has to be.
   claim is_as_late_as_possible(@calls, @starts)
 
+  claim every i in 0..@calls.size {
+    every j in 0..i { @calls[i].id != @calls[j].id }
+  }
+
 pub fn Timetable.new() -> Timetable { Timetable {} }
 
 // Returns the earliest that a new reply could arrive, with the others kept in their order.
@@ -134,8 +138,14 @@ spec fn Timetable.are_free_times(self, times: [Int], count: Int) -> Bool {
     }
 }
 
+// Whether this call's booking starts at `time` or before.
+pub spec fn Timetable.is_booked_by(self, call: Call, time: Int) -> Bool {
+  any i in 0..@calls.size { @calls[i] == call and @starts[i] <= time }
+}
+
 // Books the call, unless its deadline can't be kept.
 pub fn Timetable.book(edit self, take call: Call) -> Bool {
+  proved require every other in @calls { other.id != call.id }
   claim result == ((old self).earliest_arrival(call.ready, call.air_ms) <= call.deadline)
   claim if result { is_permutation(@calls, old @calls + [call]) } else { self == old self }
   claim @free_at == old @free_at
@@ -191,6 +201,9 @@ pub fn Timetable.send(edit self, position: Size, start: Millis) -> Call {
   claim result == (old @calls)[position] and @calls == (old @calls).without(position)
   claim max(old @free_at, result.ready) <= start
   claim @free_at == start + result.air_ms <= result.deadline
+
+  // No other booking is moved earlier.
+  claim every i, booked in (old @starts).without(position) { booked <= @starts[i] }
 
   call = @calls.remove(position)
   _ = @starts.remove(position)

@@ -1,0 +1,67 @@
+// What the phone's claims mean by its promises. `before` is the timetable when the clock began to
+// move, and `replies` are those that have left since.
+part of phone
+
+pub spec fn Reply.is_on_time(self) -> Bool {
+  @call.ready <= @start and @start + @call.air_ms <= @call.deadline
+}
+
+// Each call is either answered once or still waiting. The replies are on time, and never overlap.
+spec fn sends(before: Timetable, replies: [Reply], after: Timetable) -> Bool {
+  is_permutation(before.calls, replies.map(reply => reply.call) + after.calls)
+    and before.free_at <= after.free_at
+    and every reply in replies {
+      reply.is_on_time()
+        and before.free_at <= reply.start
+        and reply.start + reply.call.air_ms <= after.free_at
+    }
+    and every i in 1..replies.size {
+      replies[i - 1].start + replies[i - 1].call.air_ms <= replies[i].start
+    }
+}
+
+// Returns when the link is free, once the replies have left.
+spec fn free_after(before: Timetable, replies: [Reply]) -> Int {
+  if replies.last() is some(last) { last.start + last.call.air_ms } else { before.free_at }
+}
+
+// Until `end`, every urgent reply whose job had finished either left or had good cause to wait.
+spec fn holds_no_urgent_reply(before: Timetable, replies: [Reply], end: Int) -> Bool {
+  every call in before.calls {
+    every time in max(before.free_at, call.ready)..end {
+      if call.is_urgent { is_not_held(before, replies, call, time) }
+    }
+  }
+}
+
+spec fn is_not_held(before: Timetable, replies: [Reply], urgent: Call, time: Int) -> Bool {
+  has_left_by(replies, urgent, time)
+    // Another reply was already on the air, or another urgent one took this moment.
+    or any reply in replies {
+      reply.is_on_air(time) and (reply.start < time or reply.call.is_urgent)
+    }
+    // It would overrun a booking. Even then, the link is unused only while that job is running.
+    or any other in before.calls {
+      is_in_the_way(before, replies, other, urgent, time)
+        and (time < other.ready or any reply in replies { reply.is_on_air(time) })
+    }
+}
+
+// Whether `other` is still waiting at `time`, and is booked to start before `urgent` could be over.
+spec fn is_in_the_way(
+  before: Timetable,
+  replies: [Reply],
+  other: Call,
+  urgent: Call,
+  time: Int,
+) -> Bool {
+  other.id != urgent.id
+    and not has_left_by(replies, other, time - 1)
+    and before.is_booked_by(other, time + urgent.air_ms - 1)
+}
+
+spec fn has_left_by(replies: [Reply], call: Call, time: Int) -> Bool {
+  any reply in replies { reply.call == call and reply.start <= time }
+}
+
+spec fn Reply.is_on_air(self, time: Int) -> Bool { @start <= time < @start + @call.air_ms }
