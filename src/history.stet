@@ -1,0 +1,33 @@
+// What a radio does for a history of calls and replies. Only claims use this, so no history is kept
+// as the server runs.
+
+// An app hands something to the link at `time`. It's a call if it has no air time.
+pub data Use { app: Text, time: Int, air_ms: Int }
+
+// Returns when the last use is over. Each waits for the one before it.
+pub spec fn end(history: [Use]) -> Int {
+  last = history.last() else return 0
+  earlier = history[..history.size - 1]
+  (if earlier.is_empty() { last.time } else { max(end(earlier), last.time) }) + last.air_ms
+}
+
+// The radio wakes for the first use, and for each that follows a pause of more than its tail.
+pub spec fn wakeups(history: [Use], tail_ms: Int) -> Int {
+  if history.size <= 1 { return history.size }
+  wakeups(history[..history.size - 1], tail_ms) + if last_pause(history) > tail_ms { 1 } else { 0 }
+}
+
+// The radio is idle in each pause, until it falls asleep.
+pub spec fn idle_between(history: [Use], tail_ms: Int) -> Int {
+  claim if tail_ms >= 0 and not history.is_empty() {
+    result + tail_ms >= wakeups(history, tail_ms) * tail_ms
+  }
+
+  if history.size <= 1 { return 0 }
+  idle_between(history[..history.size - 1], tail_ms) + min(last_pause(history), tail_ms)
+}
+
+spec fn last_pause(history: [Use]) -> Int {
+  last = history.last() else return 0
+  max(last.time - end(history[..history.size - 1]), 0)
+}
