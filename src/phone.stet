@@ -33,12 +33,18 @@ pub type Phone {
   accepted_count: Int = 0,
   meter: Meter,
   baseline: Baseline,
+
+  // Every call and every reply so far, for proofs alone.
+  accepted: ProofOnly<List<Call>> = proof_only([]),
+  sent: ProofOnly<List<Reply>> = proof_only([]),
 }
+  // Each accepted call has an id of its own, and has had one reply or is still waiting for it.
+  claim @accepted.size == @accepted_count and every i, call in @accepted { call.id == i + 1 }
+  claim is_permutation(@accepted, @sent.map(reply => reply.call) + @timetable.calls)
+  claim every reply in @sent { reply.is_on_time() }
+
   // The link is taken only while a reply is on the air.
   claim @timetable.free_at == max(@now, @last_used)
-
-  // An id is never used twice.
-  claim every call in @timetable.calls { call.id <= @accepted_count }
 
   // No call is still waiting at its deadline.
   claim every call in @timetable.calls { @now < call.deadline }
@@ -59,10 +65,18 @@ pub fn Phone.set_radio(edit self, radio: Radio) {
 pub fn Phone.accept(edit self, request: Request) -> Call {
   claim succeeds == (old self).can_promise(request)
   claim if fails { identical(self, old self) }
+  claim if fails :too_soon(shortest_wait) {
+    @now + shortest_wait
+      == @timetable.earliest_arrival(@now + request.work_ms, @radio.air_time(request.size))
+  }
+
   claim if succeeds {
     is_permutation(@timetable.calls, old @timetable.calls + [result])
   }
 
+  claim if succeeds { @accepted == old @accepted + [result] and @sent == old @sent }
+  claim if succeeds { result.app == request.app and result.job == request.job }
+  claim if succeeds { result.size == request.size and result.called == @now }
   claim if succeeds { result.ready == @now + request.work_ms and @now == old @now }
   claim if succeeds { result.air_ms == @radio.air_time(request.size) }
   claim if succeeds { result.is_urgent == (request.wait is :urgent) }
@@ -89,6 +103,7 @@ pub fn Phone.accept(edit self, request: Request) -> Call {
     job: request.job,
     size: request.size,
     air_ms,
+    called: @now,
     ready,
     deadline,
     is_urgent: request.wait is :urgent,
@@ -97,6 +112,7 @@ pub fn Phone.accept(edit self, request: Request) -> Call {
   if not @timetable.book(call) { fail Refusal.too_soon(earliest - @now) }
 
   @accepted_count = call.id
+  @accepted = proof_only(@accepted + [call])
   @last_used = max(@last_used, @now)
   @meter.record(call.app, @now, 0)
   @baseline.add(call, @now)
@@ -128,6 +144,7 @@ pub fn Phone.advance(edit self, elapsed: Millis) -> List<Reply> {
     every reply in result { reply.start <= @now }
   }
 
+  claim if succeeds { @sent == old @sent + result and @accepted == old @accepted }
   claim if succeeds { holds_no_urgent_reply(old @timetable, result, @now + 1) }
 
   time = on_clock(@now + elapsed)
@@ -140,6 +157,7 @@ pub fn Phone.advance(edit self, elapsed: Millis) -> List<Reply> {
 // Moves the clock on until every reply has arrived, and returns those that hadn't left.
 pub fn Phone.finish(edit self) -> List<Reply> {
   claim sends(old @timetable, result, @timetable) and @timetable.calls.is_empty()
+  claim @sent == old @sent + result and @accepted == old @accepted
   claim holds_no_urgent_reply(old @timetable, result, @now + 1)
 
   // The clock stops as the last reply arrives.
@@ -164,6 +182,7 @@ fn Phone.send_until(edit self, time: Millis) -> List<Reply> {
   claim sends(old @timetable, result, @timetable) and @now == old @now
   claim @timetable.calls.is_empty() or time < @timetable.starts[0]
   claim every reply in result { reply.start <= time }
+  claim @sent == old @sent + result and @accepted == old @accepted
   claim holds_no_urgent_reply(old @timetable, result, time + 1)
   claim @timetable.free_at == free_after(old @timetable, result)
 
@@ -186,6 +205,7 @@ fn Phone.send_until(edit self, time: Millis) -> List<Reply> {
     replies.push(reply)
   }
 
+  @sent = proof_only(@sent + replies)
   replies
 }
 

@@ -4,7 +4,17 @@ import ./radio { AirTime }
 const small: Radio = Radio { wake_uj: 40, active_mw: 2, idle_mw: 1, tail_ms: 100, bytes_per_ms: 1 }
 
 fn patient(ready: Millis, air_ms: AirTime, deadline: Millis) -> Call {
-  Call { id: 0, app: "app", job: "job", size: 0, air_ms, ready, deadline, is_urgent: false }
+  Call {
+    id: 0,
+    app: "app",
+    job: "job",
+    size: 0,
+    air_ms,
+    called: 0,
+    ready,
+    deadline,
+    is_urgent: false,
+  }
 }
 
 fn urgent(ready: Millis, air_ms: AirTime, deadline: Millis) -> Call {

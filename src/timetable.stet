@@ -14,6 +14,7 @@ pub data Call {
   job: Text,
   size: ReplySize,
   air_ms: AirTime,
+  called: Millis,
   ready: Millis,     // when its job finishes
   deadline: Millis,  // when the whole reply has to have arrived
   is_urgent: Bool,

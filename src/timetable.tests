@@ -1,5 +1,5 @@
 fn call(id: Int, ready: Millis, air_ms: AirTime, deadline: Millis) -> Call {
-  Call { id, app: "app", job: "job", size: 0, air_ms, ready, deadline, is_urgent: false }
+  Call { id, app: "app", job: "job", size: 0, air_ms, called: 0, ready, deadline, is_urgent: false }
 }
 
 fn timetable_of(calls: [Call]) -> Timetable {
