@@ -1,8 +1,30 @@
 // What a radio does for a history of calls and replies. Only claims use this, so no history is kept
 // as the server runs.
+import ./clock { Millis }
+import ./timetable { Call }
 
 // An app hands something to the link at `time`. It's a call if it has no air time.
 pub data Use { app: Text, time: Int, air_ms: Int }
+
+pub spec fn call_of(call: Call) -> Use { Use { app: call.app, time: call.called, air_ms: 0 } }
+
+pub spec fn calls_of(made: [Call]) -> [Use] { made.map(call => call_of(call)) }
+
+pub spec fn reply_of(call: Call, time: Millis) -> Use {
+  Use { app: call.app, time, air_ms: call.air_ms }
+}
+
+pub spec fn calls(history: [Use]) -> [Use] { history.filter(each => each.air_ms == 0) }
+
+pub spec fn replies(history: [Use]) -> [Use] { history.filter(each => each.air_ms != 0) }
+
+pub spec fn is_in_order(history: [Use]) -> Bool {
+  every i in 1..history.size { history[i - 1].time <= history[i].time }
+}
+
+pub spec fn has_none_after(history: [Use], time: Int) -> Bool {
+  every each in history { each.time <= time }
+}
 
 // Returns when the last use is over. Each waits for the one before it.
 pub spec fn end(history: [Use]) -> Int {

@@ -19,6 +19,7 @@ pub type Bill {
   claim @shares.values().sum()
     == @wakeups * @radio.wake_uj + @active_ms * @radio.active_mw + @idle_ms * @radio.idle_mw
 
+  claim history.is_in_order(@history)
   claim @active_ms == @history.sum(each => each.air_ms)
 
   // An app is on the bill just if it used the radio.
@@ -41,6 +42,8 @@ pub fn Bill.total(self) -> Int {
 }
 
 fn Bill.charge_air_time(edit self, app: Str, time: Int, air_ms: Int) {
+  proved require history.has_none_after(@history, time)
+
   @shares.get_or_insert(app, 0) += air_ms * @radio.active_mw
   @active_ms += air_ms
   @history = proof_only(@history + [Use { app, time, air_ms }])
@@ -98,6 +101,7 @@ pub fn Meter.has_app(self, app: Str) -> Bool { @bill.shares.has(app) }
 // Records that an app uses the radio for `air_ms`, which is 0 for a call. That begins at `time`, or
 // as soon afterward as the link is free. Uses have to be recorded in order of time.
 pub fn Meter.record(edit self, app: Str, time: Int, air_ms: Int) {
+  proved require history.has_none_after(@bill.history, time)
   claim @bill.history == old @bill.history + [Use { app, time, air_ms }]
   claim @bill.radio == old @bill.radio
   claim @bill.active_ms == old @bill.active_ms + air_ms

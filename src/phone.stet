@@ -3,6 +3,7 @@ part promises, proofs/promises
 
 import ./baseline { Baseline }
 import ./clock { Millis, end_of_clock }
+import ./history
 import ./meter { Bill, Meter }
 import ./policy { Departure, Reason }
 import ./radio { Radio, ReplySize }
@@ -43,6 +44,18 @@ pub type Phone {
   claim is_permutation(@accepted, @sent.map(reply => reply.call) + @timetable.calls)
   claim every reply in @sent { reply.is_on_time() }
 
+  // The meter has counted just those calls and replies, at the times that the client was told.
+  claim counts_as_sent(@meter.bill, @accepted, @sent)
+  claim history.has_none_after(@meter.bill.history, @now)
+
+  // The policy and the meter agree on when the radio was last used.
+  claim @last_used == history.end(@meter.bill.history)
+
+  // The baseline has been given the same calls, and the same radio.
+  claim @baseline.added == @accepted
+  claim history.has_none_after(@baseline.meter.bill.history, @now)
+  claim @meter.bill.radio == @radio and @baseline.meter.bill.radio == @radio
+
   // The link is taken only while a reply is on the air.
   claim @timetable.free_at == max(@now, @last_used)
 
@@ -55,6 +68,13 @@ pub fn Phone.new(radio: Radio) -> Phone {
 
 // The promises and the bills depend on the radio, so it can't change once a call is accepted.
 pub fn Phone.set_radio(edit self, radio: Radio) {
+  claim succeeds == (old @accepted).is_empty()
+  claim if succeeds {
+    @radio == radio and @now == old @now and @accepted.is_empty()
+  } else {
+    identical(self, old self)
+  }
+
   if @accepted_count > 0 { fail Refusal.radio_in_use }
   @radio = radio
   @meter = Meter.new(radio)
@@ -115,7 +135,7 @@ pub fn Phone.accept(edit self, request: Request) -> Call {
   @accepted = proof_only(@accepted + [call])
   @last_used = max(@last_used, @now)
   @meter.record(call.app, @now, 0)
-  @baseline.add(call, @now)
+  @baseline.add(call)
   call
 }
 
@@ -127,7 +147,7 @@ spec fn Phone.can_promise(self, request: Request) -> Bool {
   ready = @now + request.work_ms
   latest = if request.wait is :up_to(wait) { @now + wait } else { end_of_clock }
   @timetable.calls.size < max_waiting_calls
-    and @has_room_for_app(request.app)
+    and (@meter.bill.shares.has(request.app) or @meter.bill.shares.size < max_apps)
     and ready <= end_of_clock
     and @timetable.earliest_arrival(ready, @radio.air_time(request.size)) <= latest <= end_of_clock
 }
@@ -173,13 +193,33 @@ pub data Report { timed: Bill, immediate: Bill }
 // Both bills run on until every accepted call is answered and the radio is asleep. If they stopped
 // at the present, a reply that's being held would look as if it were free.
 pub fn Phone.report(self) -> Report {
+  // Both count every accepted call and its reply, on the same radio.
+  claim result.timed.is_final(@radio) and result.immediate.is_final(@radio)
+  claim counts_as_sent(result.timed, @accepted, @finished().sent)
+  claim baseline.counts_at_once(result.immediate, @accepted)
+
+  // So no saving comes from leaving out an app, or any time on the air.
+  claim leaves_nothing_out(result.timed, @accepted)
+  claim leaves_nothing_out(result.immediate, @accepted)
+
+  finished = @finished()
+  report = Report { timed: finished.meter.final_bill(), immediate: (copy @baseline).final_bill() }
+  proof nothing_is_left_out_as_sent(report.timed, @accepted, finished.sent)
+  proof nothing_is_left_out_at_once(report.immediate, @accepted)
+  report
+}
+
+fn Phone.finished(self) -> Phone {
+  claim result.accepted == @accepted and result.radio == @radio
+  claim @sent.is_prefix_of(result.sent) and result.timetable.calls.is_empty()
+
   var finished = self
   _ = finished.finish()
-  Report { timed: finished.meter.final_bill(), immediate: (copy @baseline).final_bill() }
+  finished
 }
 
 fn Phone.send_until(edit self, time: Millis) -> List<Reply> {
-  claim sends(old @timetable, result, @timetable) and @now == old @now
+  claim sends(old @timetable, result, @timetable) and old @now <= @now <= max(old @now, time)
   claim @timetable.calls.is_empty() or time < @timetable.starts[0]
   claim every reply in result { reply.start <= time }
   claim @sent == old @sent + result and @accepted == old @accepted
@@ -193,11 +233,17 @@ fn Phone.send_until(edit self, time: Millis) -> List<Reply> {
     invariant holds_no_urgent_reply(old @timetable, replies, @timetable.free_at)
     invariant every reply in replies { reply.start <= time }
     invariant @timetable.free_at == free_after(old @timetable, replies)
+    invariant old @now <= @now <= max(old @now, time) and @now <= @timetable.free_at
+    invariant counts_as_sent(@meter.bill, @accepted, @sent + replies)
+    invariant history.has_none_after(@meter.bill.history, @now)
+    invariant @last_used == history.end(@meter.bill.history) and @meter.bill.radio == @radio
+    invariant @timetable.free_at == max(@now, @last_used)
 
     proof waits_for_departure(old @timetable, replies, @timetable, next)
     if next.start > time { break }
     spec waiting = @timetable
     call = @timetable.send(next.position, next.start)
+    @now = next.start
     @last_used = @timetable.free_at
     @meter.record(call.app, next.start, call.air_ms)
     reply = Reply { call, start: next.start, reason: next.reason }

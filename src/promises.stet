@@ -65,3 +65,16 @@ spec fn has_left_by(replies: [Reply], call: Call, time: Int) -> Bool {
 }
 
 spec fn Reply.is_on_air(self, time: Int) -> Bool { @start <= time < @start + @call.air_ms }
+
+// Whether the bill is for just these calls and these replies, each at its own time.
+spec fn counts_as_sent(bill: Bill, calls: [Call], replies: [Reply]) -> Bool {
+  history.calls(bill.history) == history.calls_of(calls)
+    and history.replies(bill.history)
+      == replies.map(reply => history.reply_of(reply.call, reply.start))
+}
+
+// Whether the bill lists just the apps that made these calls, and has the air time of every reply.
+spec fn leaves_nothing_out(bill: Bill, calls: [Call]) -> Bool {
+  bill.active_ms == calls.sum(call => call.air_ms)
+    and every app: Text { bill.shares.has(app) == calls.any(call => call.app == app) }
+}

@@ -101,3 +101,37 @@ proof fn departs(
     }
   }
 }
+
+proof fn nothing_is_left_out(bill: Bill, calls: [Call]) {
+  require history.calls(bill.history) == history.calls_of(calls)
+  require history.replies(bill.history).sum(each => each.air_ms) == calls.sum(call => call.air_ms)
+  require every each in history.replies(bill.history) { calls.any(call => call.app == each.app) }
+  claim leaves_nothing_out(bill, calls)
+
+  prove bill.history.sum(each => each.air_ms)
+    == history.replies(bill.history).sum(each => each.air_ms)
+  prove every call in calls { bill.history.has(history.call_of(call)) }
+  prove every each in bill.history { calls.any(call => call.app == each.app) } by {
+    prove history.calls(bill.history).has(each) or history.replies(bill.history).has(each)
+  }
+}
+
+proof fn nothing_is_left_out_as_sent(bill: Bill, calls: [Call], replies: [Reply]) {
+  require counts_as_sent(bill, calls, replies)
+  require is_permutation(calls, replies.map(reply => reply.call))
+  claim leaves_nothing_out(bill, calls)
+
+  permutation_sum(calls, replies.map(reply => reply.call), call => call.air_ms)
+  prove every reply in replies { calls.has(reply.call) }
+  nothing_is_left_out(bill, calls)
+}
+
+proof fn nothing_is_left_out_at_once(bill: Bill, calls: [Call]) {
+  require baseline.counts_at_once(bill, calls)
+  claim leaves_nothing_out(bill, calls)
+
+  at_once = baseline.at_once(calls)
+  permutation_sum(history.replies(bill.history), at_once, each => each.air_ms)
+  prove every each in history.replies(bill.history) { at_once.has(each) }
+  nothing_is_left_out(bill, calls)
+}
