@@ -166,6 +166,9 @@ pub fn Phone.advance(edit self, elapsed: Millis) -> List<Reply> {
 
   claim if succeeds { @sent == old @sent + result and @accepted == old @accepted }
   claim if succeeds { holds_no_urgent_reply(old @timetable, result, @now + 1) }
+  claim if succeeds {
+    gives_true_reasons(old @timetable, result, old @last_used, @radio)
+  }
 
   time = on_clock(@now + elapsed)
   replies = @send_until(time)
@@ -179,9 +182,10 @@ pub fn Phone.finish(edit self) -> List<Reply> {
   claim sends(old @timetable, result, @timetable) and @timetable.calls.is_empty()
   claim @sent == old @sent + result and @accepted == old @accepted
   claim holds_no_urgent_reply(old @timetable, result, @now + 1)
+  claim gives_true_reasons(old @timetable, result, old @last_used, @radio)
 
   // The clock stops as the last reply arrives.
-  claim @now == free_after(old @timetable, result)
+  claim @now == last_arrival(result, old @timetable.free_at)
 
   replies = @send_until(end_of_clock)
   @now = @timetable.free_at
@@ -224,15 +228,18 @@ fn Phone.send_until(edit self, time: Millis) -> List<Reply> {
   claim every reply in result { reply.start <= time }
   claim @sent == old @sent + result and @accepted == old @accepted
   claim holds_no_urgent_reply(old @timetable, result, time + 1)
-  claim @timetable.free_at == free_after(old @timetable, result)
+  claim gives_true_reasons(old @timetable, result, old @last_used, @radio)
+  claim @timetable.free_at == last_arrival(result, old @timetable.free_at)
 
   var replies = List<Reply>()
   while policy.next_departure(@timetable, @last_used, @radio) is some(next) {
     invariant sends(old @timetable, replies, @timetable)
     invariant is_what_remains(old @timetable, replies, @timetable)
     invariant holds_no_urgent_reply(old @timetable, replies, @timetable.free_at)
+    invariant gives_true_reasons(old @timetable, replies, old @last_used, @radio)
+    invariant @last_used == last_arrival(replies, old @last_used)
     invariant every reply in replies { reply.start <= time }
-    invariant @timetable.free_at == free_after(old @timetable, replies)
+    invariant @timetable.free_at == last_arrival(replies, old @timetable.free_at)
     invariant old @now <= @now <= max(old @now, time) and @now <= @timetable.free_at
     invariant counts_as_sent(@meter.bill, @accepted, @sent + replies)
     invariant history.has_none_after(@meter.bill.history, @now)
@@ -248,6 +255,7 @@ fn Phone.send_until(edit self, time: Millis) -> List<Reply> {
     @meter.record(call.app, next.start, call.air_ms)
     reply = Reply { call, start: next.start, reason: next.reason }
     proof departs(old @timetable, replies, waiting, next, reply, @timetable)
+    proof gives_its_reason(old @timetable, replies, waiting, next, reply, old @last_used, @radio)
     replies.push(reply)
   }
 

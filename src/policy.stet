@@ -16,10 +16,12 @@ pub data Departure { position: Size, start: Int, reason: Reason }
 
 // `last_used` is when the radio last carried a call, or finished a reply.
 pub fn next_departure(timetable: Timetable, last_used: Millis, radio: Radio) -> Departure? {
+  proved require last_used <= timetable.free_at
   claim (result is none) == timetable.calls.is_empty()
   claim if result is some(next) { timetable.can_send(next.position, next.start) }
-  claim if result is some(next) and next.reason is :urgent {
-    timetable.calls[next.position].is_urgent
+  claim if result is some(next) { next.has_true_reason(timetable, last_used, radio) }
+  claim if result is some(next) {
+    (next.reason is :urgent) == timetable.calls[next.position].is_urgent
   }
 
   claim if result is some(next) {
@@ -30,6 +32,10 @@ pub fn next_departure(timetable: Timetable, last_used: Millis, radio: Radio) -> 
   company_at = first_ready_after(timetable.calls, last_used + radio.tail_ms)
   var next = Departure { position: 0, start: timetable.starts[0], reason: :deadline }
   for position, call in timetable.calls {
+    invariant next.position == 0
+      or next.reason is :urgent
+      or not timetable.calls[next.position].is_urgent
+
     start = max(timetable.free_at, call.ready)
     has_company = company_at is some(time) and time <= timetable.starts[position]
     reason = reason_to_leave(call, start - last_used, has_company, radio) else continue
@@ -45,6 +51,25 @@ pub fn next_departure(timetable: Timetable, last_used: Millis, radio: Radio) -> 
   }
 
   next
+}
+
+pub spec fn Departure.has_true_reason(
+  self,
+  timetable: Timetable,
+  last_used: Int,
+  radio: Radio,
+) -> Bool {
+  @position < timetable.calls.size and match @reason {
+    :urgent => timetable.calls[@position].is_urgent
+    :burst => @start == last_used
+    :awake => last_used < @start <= last_used + radio.tail_ms
+    :before_urgent => any i in @position + 1..timetable.calls.size {
+      timetable.calls[i].is_urgent
+        and timetable.calls[i].ready <= @start
+        and timetable.starts[@position] < @start + timetable.calls[i].air_ms
+    }
+    :deadline => @start == timetable.starts[@position]
+  }
 }
 
 // If an urgent reply can leave as soon as it's ready and the link is free, then the next departure

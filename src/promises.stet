@@ -20,9 +20,8 @@ spec fn sends(before: Timetable, replies: [Reply], after: Timetable) -> Bool {
     }
 }
 
-// Returns when the link is free, once the replies have left.
-spec fn free_after(before: Timetable, replies: [Reply]) -> Int {
-  if replies.last() is some(last) { last.start + last.call.air_ms } else { before.free_at }
+spec fn last_arrival(replies: [Reply], if_none: Int) -> Int {
+  if replies.last() is some(last) { last.start + last.call.air_ms } else { if_none }
 }
 
 // Until `end`, every urgent reply whose job had finished either left or had good cause to wait.
@@ -65,6 +64,40 @@ spec fn has_left_by(replies: [Reply], call: Call, time: Int) -> Bool {
 }
 
 spec fn Reply.is_on_air(self, time: Int) -> Bool { @start <= time < @start + @call.air_ms }
+
+// Each reply's reason is true. So one that isn't urgent never wakes the radio, unless its booking
+// has come or is in an urgent reply's way. `last_used` is from before the first of them left.
+spec fn gives_true_reasons(
+  before: Timetable,
+  replies: [Reply],
+  last_used: Int,
+  radio: Radio,
+) -> Bool {
+  every i, reply in replies {
+    reply.has_true_reason(before, replies[..i], last_arrival(replies[..i], last_used), radio)
+  }
+}
+
+spec fn Reply.has_true_reason(
+  self,
+  before: Timetable,
+  earlier: [Reply],
+  last_used: Int,
+  radio: Radio,
+) -> Bool {
+  (@reason is :urgent) == @call.is_urgent and match @reason {
+    :urgent => true
+    :burst => @start == last_used
+    :awake => last_used < @start <= last_used + radio.tail_ms
+    :before_urgent => any urgent in before.calls {
+      urgent.is_urgent
+        and urgent.ready <= @start
+        and not has_left_by(earlier, urgent, @start)
+        and is_in_the_way(before, earlier, @call, urgent, @start)
+    }
+    :deadline => before.is_booked_by(@call, @start)
+  }
+}
 
 // Whether the bill is for just these calls and these replies, each at its own time.
 spec fn counts_as_sent(bill: Bill, calls: [Call], replies: [Reply]) -> Bool {

@@ -102,6 +102,26 @@ proof fn departs(
   }
 }
 
+proof fn gives_its_reason(
+  before: Timetable,
+  replies: [Reply],
+  waiting: Timetable,
+  next: Departure,
+  reply: Reply,
+  last_used: Int,
+  radio: Radio,
+) {
+  require is_what_remains(before, replies, waiting)
+  require gives_true_reasons(before, replies, last_used, radio)
+  require next.has_true_reason(waiting, last_arrival(replies, last_used), radio)
+  require reply.call == waiting.calls[next.position] and reply.start == next.start
+  require reply.reason == next.reason and (next.reason is :urgent) == reply.call.is_urgent
+  claim gives_true_reasons(before, replies + [reply], last_used, radio)
+
+  prove every i in 0..=replies.size { (replies + [reply])[..i] == replies[..i] }
+  prove reply.has_true_reason(before, replies, last_arrival(replies, last_used), radio)
+}
+
 proof fn nothing_is_left_out(bill: Bill, calls: [Call]) {
   require history.calls(bill.history) == history.calls_of(calls)
   require history.replies(bill.history).sum(each => each.air_ms) == calls.sum(call => call.air_ms)
