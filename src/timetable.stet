@@ -67,10 +67,6 @@ pub fn Timetable.earliest_arrival(self, ready: Millis, air_ms: AirTime) -> Int {
   claim every start in max(ready, @free_at)..result - air_ms { not @is_unbooked(start, air_ms) }
   claim @is_soonest(result - air_ms, ready, air_ms)
 
-  prove every start: Int {
-    if @is_unbooked(start, air_ms) { @leaves_room(@starts, start, air_ms) }
-  }
-
   @first_opening(ready, air_ms).start + air_ms
 }
 
@@ -99,6 +95,7 @@ fn Timetable.first_opening(self, ready: Millis, air_ms: AirTime) -> Opening {
 
   free_times = @free_times()
   for position in 0..@calls.size {
+    // It fitted in no earlier place.
     invariant every passed in 0..position {
       max(ready, free_times[passed]) + air_ms > @starts[passed]
     }
@@ -108,7 +105,6 @@ fn Timetable.first_opening(self, ready: Millis, air_ms: AirTime) -> Opening {
     if start + air_ms <= @starts[position] { return Opening { position, start } }
   }
 
-  proof first_opening_is_soonest(self, free_times, @calls.size, ready, air_ms)
   Opening { position: @calls.size, start: max(ready, free_times[@calls.size]) }
 }
 

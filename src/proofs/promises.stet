@@ -34,10 +34,6 @@ proof fn is_blocked(
     or (before.calls.has(waiting.calls[0])
       and is_in_the_way(before, replies, waiting.calls[0], urgent, time)
       and (time == next.start or time < waiting.calls[0].ready))
-
-  if waiting.calls.find(urgent) is some(position) {
-    prove policy.does_not_hold_if_urgent(waiting, next, position)
-  }
 }
 
 proof fn waits_for_departure(
@@ -50,6 +46,7 @@ proof fn waits_for_departure(
   require holds_no_urgent_reply(before, replies, waiting.free_at)
   claim holds_no_urgent_reply(before, replies, next.start)
 
+  // The link is unused until then, so an urgent reply that's still there has to be blocked.
   prove every call in before.calls {
     every time in max(waiting.free_at, call.ready)..next.start {
       if call.is_urgent { is_not_held(before, replies, call, time) }
@@ -93,7 +90,6 @@ proof fn departs(
       if call.is_urgent { is_not_held(before, replies + [reply], call, time) }
     }
   } by {
-    prove (replies + [reply])[replies.size] == reply
     if time < next.start {
       stays_not_held(before, replies, reply, call, time)
     } else if time == next.start and waiting.calls.has(call) {
@@ -117,9 +113,6 @@ proof fn gives_its_reason(
   require reply.call == waiting.calls[next.position] and reply.start == next.start
   require reply.reason == next.reason and (next.reason is :urgent) == reply.call.is_urgent
   claim gives_true_reasons(before, replies + [reply], last_used, radio)
-
-  prove every i in 0..=replies.size { (replies + [reply])[..i] == replies[..i] }
-  prove reply.has_true_reason(before, replies, last_arrival(replies, last_used), radio)
 }
 
 proof fn nothing_is_left_out(bill: Bill, calls: [Call]) {
