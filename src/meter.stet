@@ -134,7 +134,7 @@ pub fn Meter.record(edit self, app: Str, time: Int, air_ms: Int) {
 pub fn Meter.final_bill(self) -> Bill {
   claim result.history == @bill.history and result.is_final(@bill.radio)
 
-  // No wakeup is counted without the whole tail that ends it.
+  // There's at least a whole tail of idle time for each wakeup.
   claim result.idle_ms >= result.wakeups * @bill.radio.tail_ms
 
   // The idle time after the last burst is counted in full.

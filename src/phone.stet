@@ -63,6 +63,8 @@ pub type Phone {
   claim every call in @timetable.calls { @now < call.deadline }
 
 pub fn Phone.new(radio: Radio) -> Phone {
+  claim result.radio == radio and result.now == 0 and result.accepted.is_empty()
+
   Phone { radio, meter: Meter.new(radio), baseline: Baseline.new(radio) }
 }
 
