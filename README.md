@@ -82,12 +82,26 @@ The link carries one whole reply at a time. Each accepted call gets a booking on
 An app pays for its own time on the air. The apps in a burst, whether they called or were answered, pay equal parts of the wakeup before it and the idle time after it. The timing is a rule of thumb and not an optimum, so a saving can be negative, as when a large reply is held that could have filled idle time.
 
 ## What's proved
-- A reply never leaves before its job has finished, and arrives by the deadline that was accepted. No call is still waiting at its deadline. Replies never overlap, and none is lost or sent twice.
-- A call is accepted exactly when it's within the limits and its wait covers the earliest arrival. If no other reply is on the air or booked when it would be, that's just the job's time plus its air time. An urgent call's deadline is that earliest arrival.
-- Each choice of the next reply leaves no urgent one waiting if the link could carry it, unless another urgent one goes. If a booking is in its way, the link is left unused only while that booking's job is still running.
-- In both bills, the apps' shares add up to the microjoule to the cost of the radio's wakeups, air time and idle time. The meter counts the idle time after every burst, including the last.
+The proofs are about one phone, from a parsed command to the replies and bills that it returns.
+- **Deadlines.** A reply never leaves before its job has finished, and arrives by the deadline that was accepted. No call is still waiting at its deadline, and replies never overlap.
+- **One reply each.** Every accepted call has an id of its own, and has had exactly one reply or is still waiting. After `finish`, none is waiting.
+- **Accepting.** A call is accepted exactly when it's within the limits and its wait covers the earliest arrival. That's the wait that `too_soon` names, and an urgent call's deadline. It passes over no gap between the bookings that's long enough, and no other timing of them in the same order would give a sooner one. So on a free link it's just the job's time plus its air time. A different order might do better.
+- **Urgent replies.** In what `advance` and `finish` return, a finished urgent reply waits only while an earlier reply is still on the air, another urgent one leaves, or another reply is booked to start before it could be over. In that last case, the link is left unused only while that reply's job is still running. The bookings meant are those from when the command began, and each is as late as the deadlines and their order allow.
+- **Reasons.** `urgent` is given just to urgent replies. A `burst` reply leaves just as the radio's last use ends, and an `awake` one within the tail after it. So a reply that isn't urgent wakes the radio only if its booking has come, or is in the way of a finished urgent one.
+- **Energy.** In both bills, the apps' shares add up to the microjoule to the cost of the radio's wakeups, air time and idle time. There's a wakeup for the first use and after each pause that's longer than the tail, and no other. The idle time after every burst is counted, including the last.
+- **The comparison.** Both bills are on the phone's radio, list the same apps, and count every accepted call at its time and the air time of every reply. One has each reply when it left, or if it's still waiting, at a time that meets its deadline. The other hands each to the link as its job finishes.
 
-The rest is only tested: that the phone acts on each of those choices, when other replies leave, the counts of wakeups and of apps, which app pays what, that both bills are given the same calls, the parsing and printing of lines, and that connections don't affect each other. Generated sessions compare both bills with a model that steps through every millisecond. Overflow is checked at run time.
+## What's only tested
+- That a held reply takes each chance that "When a reply leaves" describes, which goes first when several could, and where a new booking goes in the order.
+- Which app pays what, and that a report has the waiting replies at just the times that they'd leave.
+- Which refusal a call gets, the parsing and printing of lines, the bodies, and that a connection passes each command to its phone and sends back the answer.
+- That connections don't affect each other.
+
+For these, generated sessions are compared with plain models that step through every millisecond. Some run through the real server on a simulated network, alone and three at once, and every byte of the answers has to match. Their jobs, replies and radios are small, so the limits have tests written by hand, and test/run.stet takes the largest sizes through the built program.
+
+Overflow and indexes are checked at run time, where the compiler hasn't ruled a fault out. Nothing proves that a command ends without a panic, which would close its own connection.
 
 ## The code
 In src/, talk.stet handles a connection, with command.stet to parse and answer.stet to print. phone.stet joins the rest: timetable.stet keeps the deadlines, policy.stet chooses what leaves, meter.stet counts energy, and baseline.stet works out what sending at once would cost.
+
+Only claims use promises.stet, which defines the phone's promises, and history.stet, which defines a radio's wakeups and idle time. The lemmas are in src/proofs/. The plain models are phone_model.tests, radio_model.tests and server_model.tests. Keep them apart from the code that they check.
