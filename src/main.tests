@@ -93,6 +93,37 @@ test "every line of a generated session gets the model's answer" (script: Script
   })
 }
 
+test "an urgent reply doesn't wait for a job that has time to follow it" with scenarios {
+  with_server(() => {
+    commands = """
+      bodies off
+      call chat poll 14000 15000000 urgent
+      call mail sync 0 8000000 54000
+      call maps tile 39000 16000000 63000
+      call chat photo 32000 12000000 urgent
+      """
+    expect send("a", commands).ends_with("accepted 4 deadline=67000")
+    expect send("a", "advance 30000").ends_with("arrives=29000 held=0 why=urgent\nnow 30000")
+    expect send("a", "finish") == """
+      reply 4 chat photo bytes=12000000 sent=32000 arrives=44000 held=0 why=urgent
+      reply 3 maps tile bytes=16000000 sent=44000 arrives=60000 held=5000 why=burst
+      now 60000
+      """
+  })
+}
+
+test "a large reply uses an awake radio if the one booked before it can follow" with scenarios {
+  with_server(() => {
+    _ = send("a", "bodies off\ncall mail sync 12000 1000 30000\ncall maps tile 0 16000000 30000")
+    expect send("a", "finish") == """
+      reply 2 maps tile bytes=16000000 sent=0 arrives=16000 held=0 why=burst
+      reply 1 mail sync bytes=1000 sent=16000 arrives=16001 held=4000 why=burst
+      now 16001
+      """
+    expect send("a", "report").ends_with("saved_mj=0.000")
+  })
+}
+
 test "a loss is reported as a negative saving" with scenarios {
   with_server(() => {
     report = send("a", "call a job 1000 5000000 60000\ncall b job 10500 1 60000\nreport")
