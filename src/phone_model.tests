@@ -139,8 +139,8 @@ fn PhoneModel.choose(self) -> (Int, Text)? {
   none
 }
 
-// A reply may go out of turn if it would be over before the first booking.
+// A reply may leave if all the others can follow it in time.
 fn PhoneModel.can_leave(self, place: Int) -> Bool {
   job = @waiting[place]
-  job.ready <= @now and (place == 0 or are_in_time(@waiting, @now + job.air_ms))
+  job.ready <= @now and are_in_time(@waiting[..place] + @waiting[place + 1..], @now + job.air_ms)
 }

@@ -19,6 +19,7 @@ pub fn next_departure(timetable: Timetable, last_used: Millis, radio: Radio) -> 
   proved require last_used <= timetable.free_at
   claim (result is none) == timetable.calls.is_empty()
   claim if result is some(next) { timetable.can_send(next.position, next.start) }
+  claim if result is some(next) { next.start <= timetable.starts[0] }
   claim if result is some(next) { next.has_true_reason(timetable, last_used, radio) }
   claim if result is some(next) {
     (next.reason is :urgent) == timetable.calls[next.position].is_urgent
@@ -26,6 +27,13 @@ pub fn next_departure(timetable: Timetable, last_used: Millis, radio: Radio) -> 
 
   claim if result is some(next) {
     every i in 0..timetable.calls.size { does_not_hold_if_urgent(timetable, next, i) }
+  }
+
+  // A burst doesn't end while a finished reply could join it.
+  claim if result is some(next) {
+    every i in 0..timetable.calls.size {
+      if timetable.can_send(i, last_used) { next.start == last_used }
+    }
   }
 
   first = try timetable.calls.first()
@@ -63,18 +71,18 @@ pub spec fn Departure.has_true_reason(
     :urgent => timetable.calls[@position].is_urgent
     :burst => @start == last_used
     :awake => last_used < @start <= last_used + radio.tail_ms
-    :before_urgent => any i in @position + 1..timetable.calls.size {
+    :before_urgent => @position == 0 and any i in 1..timetable.calls.size {
       timetable.calls[i].is_urgent
         and timetable.calls[i].ready <= @start
-        and timetable.starts[@position] < @start + timetable.calls[i].air_ms
+        and not timetable.can_send(i, @start)
     }
     :deadline => @start == timetable.starts[@position]
   }
 }
 
 // If an urgent reply can leave as soon as it's ready and the link is free, then the next departure
-// is no later, and only another urgent reply can take that moment. If the first booking is in its
-// way, the link is left unused only while that booking's job is still running.
+// is no later, and only another urgent reply can take that moment. If it would make another reply
+// late, the link is left unused only while the first booking's job is still running.
 pub spec fn does_not_hold_if_urgent(timetable: Timetable, next: Departure, position: Int) -> Bool {
   if not (0 <= position < timetable.calls.size and timetable.calls[position].is_urgent) {
     return true

@@ -39,24 +39,22 @@ spec fn is_not_held(before: Timetable, replies: [Reply], urgent: Call, time: Int
     or any reply in replies {
       reply.is_on_air(time) and (reply.start < time or reply.call.is_urgent)
     }
-    // It would overrun a booking. Even then, the link is unused only while that job is running.
-    or any other in before.calls {
-      is_in_the_way(before, replies, other, urgent, time)
-        and (time < other.ready or any reply in replies { reply.is_on_air(time) })
-    }
+    // It would make another late. Even then, the link is unused only while the job that's first in
+    // line is running.
+    or (would_make_late(waiting_at(before, replies, time), urgent, time)
+      and (any reply in replies { reply.is_on_air(time) }
+        or (waiting_at(before, replies, time).first() is some(first) and time < first.ready)))
 }
 
-// Whether `other` is still waiting at `time`, and is booked to start before `urgent` could be over.
-spec fn is_in_the_way(
-  before: Timetable,
-  replies: [Reply],
-  other: Call,
-  urgent: Call,
-  time: Int,
-) -> Bool {
-  other.id != urgent.id
-    and not has_left_by(replies, other, time - 1)
-    and before.is_booked_by(other, time + urgent.air_ms - 1)
+// Returns the calls whose replies didn't leave before `time`, in the order of their bookings.
+spec fn waiting_at(before: Timetable, replies: [Reply], time: Int) -> [Call] {
+  before.calls.filter(call => not has_left_by(replies, call, time - 1))
+}
+
+// Whether one of the others would miss its deadline if they followed `urgent`, which left at
+// `time`.
+spec fn would_make_late(waiting: [Call], urgent: Call, time: Int) -> Bool {
+  not timetable.can_follow(waiting.filter(call => call.id != urgent.id), time + urgent.air_ms)
 }
 
 spec fn has_left_by(replies: [Reply], call: Call, time: Int) -> Bool {
@@ -89,13 +87,15 @@ spec fn Reply.has_true_reason(
     :urgent => true
     :burst => @start == last_used
     :awake => last_used < @start <= last_used + radio.tail_ms
-    :before_urgent => any urgent in before.calls {
-      urgent.is_urgent
-        and urgent.ready <= @start
-        and not has_left_by(earlier, urgent, @start)
-        and is_in_the_way(before, earlier, @call, urgent, @start)
-    }
+    :before_urgent => is_ahead_of_urgent(waiting_at(before, earlier, @start), @call, @start)
     :deadline => before.is_booked_by(@call, @start)
+  }
+}
+
+// Whether `call` is first in line, and a finished urgent reply can't go ahead of it.
+spec fn is_ahead_of_urgent(waiting: [Call], call: Call, time: Int) -> Bool {
+  waiting.first() == call and any urgent in waiting {
+    urgent.is_urgent and urgent.ready <= time and would_make_late(waiting, urgent, time)
   }
 }
 

@@ -29,6 +29,12 @@ pub spec fn fits_in_order(calls: [Call], starts: [Int]) -> Bool {
     and every i in 1..calls.size { starts[i - 1] + calls[i - 1].air_ms <= starts[i] }
 }
 
+// Whether the replies would all be in time if they left in this order, back to back from `time`.
+pub spec fn can_follow(calls: [Call], time: Int) -> Bool {
+  first = calls.first() else return true
+  time + first.air_ms <= first.deadline and can_follow(calls[1..], time + first.air_ms)
+}
+
 // Whether each reply would end at its deadline, or just as the next one starts.
 spec fn is_as_late_as_possible(calls: [Call], starts: [Int]) -> Bool {
   starts.size == calls.size and every i in 0..calls.size {
@@ -179,12 +185,11 @@ pub fn Timetable.book(edit self, take call: Call) -> Bool {
 
 // Whether this reply can leave at `start` without breaking any deadline.
 pub fn Timetable.can_send(self, position: Size, start: Int) -> Bool {
-  // A finished reply is never kept off a free link unless it would overrun another's booking.
-  claim if position < @calls.size and max(@free_at, @calls[position].ready) <= start {
-    result
-      or start > @starts[position]
-      or any other in 0..position { start + @calls[position].air_ms > @starts[other] }
-  }
+  claim result
+    == (position < @calls.size
+      and max(@free_at, @calls[position].ready) <= start
+      and start + @calls[position].air_ms <= @calls[position].deadline
+      and can_follow(@calls.without(position), start + @calls[position].air_ms))
 
   if position >= @calls.size { return false }
   call = @calls[position]

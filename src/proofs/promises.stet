@@ -2,22 +2,102 @@ part of phone
 
 // `waiting` has just the calls that haven't left, and none of them is booked earlier than it was.
 spec fn is_what_remains(before: Timetable, replies: [Reply], waiting: Timetable) -> Bool {
-  every call in before.calls {
-    waiting.calls.has(call) or has_left_by(replies, call, waiting.free_at - 1)
+  waiting.calls == waiting_at(before, replies, waiting.free_at)
+    and every reply in replies { reply.start < waiting.free_at }
+    and every i, call in waiting.calls { before.is_booked_by(call, waiting.starts[i]) }
+}
+
+proof fn is_same_wait(before: Timetable, replies: [Reply], time: Int, others: [Reply], then: Int) {
+  require every call in before.calls {
+    has_left_by(replies, call, time - 1) == has_left_by(others, call, then - 1)
   }
-    and every i, call in waiting.calls {
-      before.is_booked_by(call, waiting.starts[i])
-        and every reply in replies { reply.call.id != call.id }
-    }
+
+  claim waiting_at(before, replies, time) == waiting_at(before, others, then)
+
+  filter_same(
+    before.calls,
+    call => not has_left_by(replies, call, time - 1),
+    call => not has_left_by(others, call, then - 1),
+  )
+}
+
+proof fn takes_out_one(waiting: Timetable, position: Int) {
+  spec calls = waiting.calls
+
+  require 0 <= position < calls.size
+
+  spec id = calls[position].id
+  claim calls.filter(call => call.id != id) == calls.without(position)
+
+  prove calls == calls[..position] + [calls[position]] + calls[position + 1..]
+  filter_all(calls[..position], call => call.id != id)
+  filter_all(calls[position + 1..], call => call.id != id)
+  filter_join(calls[..position], [calls[position]], call => call.id != id)
+  filter_join(calls[..position] + [calls[position]], calls[position + 1..], call => call.id != id)
+}
+
+// Until the first booking, only the others' deadlines can keep a finished reply off a free link.
+proof fn is_kept_by_others(waiting: Timetable, position: Int, since: Int, time: Int) {
+  require 0 <= position < waiting.calls.size and not waiting.can_send(position, since)
+  require max(waiting.free_at, waiting.calls[position].ready) <= since <= time
+  require since <= waiting.starts[0]
+  claim would_make_late(waiting.calls, waiting.calls[position], time)
+
+  spec air_ms = waiting.calls[position].air_ms
+  takes_out_one(waiting, position)
+  timetable.follows_until_its_booking(waiting.calls, waiting.starts, 0, since)
+  timetable.can_follow_sooner(waiting.calls.without(position), since + air_ms, time + air_ms)
+}
+
+proof fn remains_after(
+  before: Timetable,
+  replies: [Reply],
+  waiting: Timetable,
+  position: Int,
+  reply: Reply,
+  time: Int,
+) {
+  require is_what_remains(before, replies, waiting) and 0 <= position < waiting.calls.size
+  require reply.call == waiting.calls[position] and waiting.free_at <= reply.start < time
+  claim waiting_at(before, replies + [reply], time) == waiting.calls.without(position)
+
+  takes_out_one(waiting, position)
+  prove before.calls.has(reply.call)
+  prove every call in before.calls {
+    has_left_by(replies + [reply], call, time - 1)
+      == (has_left_by(replies, call, waiting.free_at - 1) or call.id == reply.call.id)
+  }
+
+  filters_in_turn(
+    before.calls,
+    call => not has_left_by(replies, call, waiting.free_at - 1),
+    call => call.id != reply.call.id,
+    call => not has_left_by(replies + [reply], call, time - 1),
+  )
+}
+
+proof fn filters_in_turn(
+  calls: [Call],
+  first: fn(Call) -> Bool,
+  second: fn(Call) -> Bool,
+  both: fn(Call) -> Bool,
+) {
+  require every call in calls { both(call) == (first(call) and second(call)) }
+  claim calls.filter(first).filter(second) == calls.filter(both)
+
+  if calls.size > 0 {
+    filters_in_turn(calls[..calls.size - 1], first, second, both)
+  }
 }
 
 spec fn is_fair_choice(waiting: Timetable, next: Departure) -> Bool {
   waiting.can_send(next.position, next.start)
+    and next.start <= waiting.starts[0]
     and (next.reason is not :urgent or waiting.calls[next.position].is_urgent)
     and every i in 0..waiting.calls.size { policy.does_not_hold_if_urgent(waiting, next, i) }
 }
 
-// If an urgent reply is still there at `time`, then the first booking is in its way, or else an
+// If an urgent reply is still there at `time`, then it would make another late, or else an
 // urgent reply is about to leave.
 proof fn is_blocked(
   before: Timetable,
@@ -31,9 +111,15 @@ proof fn is_blocked(
   require urgent.is_urgent and waiting.calls.has(urgent)
   require max(waiting.free_at, urgent.ready) <= time <= next.start
   claim (time == next.start and next.reason is :urgent)
-    or (before.calls.has(waiting.calls[0])
-      and is_in_the_way(before, replies, waiting.calls[0], urgent, time)
+    or (would_make_late(waiting.calls, urgent, time)
       and (time == next.start or time < waiting.calls[0].ready))
+  claim waiting_at(before, replies, time) == waiting.calls
+
+  is_same_wait(before, replies, time, replies, waiting.free_at)
+  spec position = waiting.calls.find(urgent) else 0
+  spec soonest = max(waiting.free_at, urgent.ready)
+  prove policy.does_not_hold_if_urgent(waiting, next, position)
+  if not waiting.can_send(position, soonest) { is_kept_by_others(waiting, position, soonest, time) }
 }
 
 proof fn waits_for_departure(
@@ -66,6 +152,8 @@ proof fn stays_not_held(
 ) {
   require is_not_held(before, replies, urgent, time) and time < reply.start
   claim is_not_held(before, replies + [reply], urgent, time)
+
+  is_same_wait(before, replies, time, replies + [reply], time)
 }
 
 proof fn departs(
@@ -85,6 +173,8 @@ proof fn departs(
   claim is_what_remains(before, replies + [reply], after)
   claim holds_no_urgent_reply(before, replies + [reply], after.free_at)
 
+  remains_after(before, replies, waiting, next.position, reply, after.free_at)
+  is_same_wait(before, replies, next.start, replies + [reply], next.start)
   prove every call in before.calls {
     every time in max(before.free_at, call.ready)..after.free_at {
       if call.is_urgent { is_not_held(before, replies + [reply], call, time) }
@@ -107,12 +197,21 @@ proof fn gives_its_reason(
   last_used: Int,
   radio: Radio,
 ) {
-  require is_what_remains(before, replies, waiting)
+  require is_what_remains(before, replies, waiting) and is_fair_choice(waiting, next)
   require gives_true_reasons(before, replies, last_used, radio)
   require next.has_true_reason(waiting, last_arrival(replies, last_used), radio)
   require reply.call == waiting.calls[next.position] and reply.start == next.start
   require reply.reason == next.reason and (next.reason is :urgent) == reply.call.is_urgent
   claim gives_true_reasons(before, replies + [reply], last_used, radio)
+
+  is_same_wait(before, replies, next.start, replies, waiting.free_at)
+  prove every i, call in waiting.calls {
+    if call.ready <= next.start and not waiting.can_send(i, next.start) {
+      would_make_late(waiting.calls, call, next.start)
+    }
+  } by {
+    is_kept_by_others(waiting, i, next.start, next.start)
+  }
 }
 
 proof fn nothing_is_left_out(bill: Bill, calls: [Call]) {

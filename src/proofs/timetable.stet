@@ -68,3 +68,29 @@ proof fn first_opening_is_soonest(
     }
   }
 }
+
+pub proof fn can_follow_sooner(calls: [Call], sooner: Int, time: Int) {
+  require sooner <= time
+  claim if can_follow(calls, time) { can_follow(calls, sooner) }
+
+  if calls.first() is some(first) {
+    can_follow_sooner(calls[1..], sooner + first.air_ms, time + first.air_ms)
+  }
+}
+
+// A booking is the last moment at which its reply, and those after it, could begin to leave.
+pub proof fn follows_until_its_booking(calls: [Call], starts: [Int], at: Int, time: Int) {
+  require fits_in_order(calls, starts) and is_as_late_as_possible(calls, starts)
+  require 0 <= at <= calls.size
+  claim can_follow(calls[at..], time) == (at == calls.size or time <= starts[at])
+  claim if can_follow(calls[at..], time) {
+    every i in at..calls.size { time <= starts[i] }
+  }
+
+  decreases calls.size - at
+
+  if at < calls.size {
+    prove calls[at..][1..] == calls[at + 1..]
+    follows_until_its_booking(calls, starts, at + 1, time + calls[at].air_ms)
+  }
+}
