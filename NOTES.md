@@ -9,7 +9,7 @@
 
 ## Rules that must always hold
 1. If the server accepted my call, the whole reply arrives by the deadline that it accepted.
-2. My urgent reply is never held for company. It waits only for a reply that's on the air, or for a time that was booked for another reply.
+2. My urgent reply is never held for company. It waits only for a reply that's on the air, or while going next would make another reply late, with the others kept in their order.
 3. The apps' energy shares add up exactly to the total, including idle time after bursts.
 4. Every accepted call gets one reply, and not before its job has finished.
 5. The comparison is fair: both sides count the same calls on the same radio.

@@ -38,6 +38,7 @@ pub fn next_departure(timetable: Timetable, last_used: Millis, radio: Radio) -> 
 
   first = try timetable.calls.first()
   company_at = first_ready_after(timetable.calls, last_used + radio.tail_ms)
+  last_chances = timetable.last_chances()
   var next = Departure { position: 0, start: timetable.starts[0], reason: :deadline }
   for position, call in timetable.calls {
     invariant next.position == 0
@@ -47,7 +48,7 @@ pub fn next_departure(timetable: Timetable, last_used: Millis, radio: Radio) -> 
     start = max(timetable.free_at, call.ready)
     has_company = company_at is some(time) and time <= timetable.starts[position]
     reason = reason_to_leave(call, start - last_used, has_company, radio) else continue
-    candidate = if timetable.can_send(position, start) {
+    candidate = if start <= last_chances[position] {
       Departure { position, start, reason }
     } else if call.is_urgent {
       Departure { position: 0, start: max(start, first.ready), reason: :before_urgent }

@@ -62,6 +62,6 @@ test "a reply that's in an urgent one's way isn't held" {
   expect first_to_leave(calls) == (1, 500, :before_urgent)
 }
 
-test "a reply doesn't use an awake radio if it would overrun another's booking" {
+test "a reply doesn't use an awake radio if that would make another late" {
   expect first_to_leave([patient(0, 50, 1000), patient(40, 10, 50)]) == (2, 40, :awake)
 }

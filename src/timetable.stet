@@ -1,11 +1,11 @@
 // The accepted calls whose replies haven't left yet, and the time that's booked for each.
 //
 // The link carries one whole reply at a time. Each reply is booked as late as its deadline and the
-// later bookings allow, which is how long it can be held. It may leave earlier if it would be over
-// before the first booking. This module keeps the deadlines, whatever the policy that uses it.
+// later bookings allow, which is how long it can be held. It may leave earlier if all the others
+// can follow it in time. This module keeps the deadlines, whatever the policy that uses it.
 part proofs/timetable
 
-import ./clock { Millis }
+import ./clock { Millis, end_of_clock }
 import ./radio { AirTime, ReplySize }
 
 pub data Call {
@@ -183,18 +183,46 @@ pub fn Timetable.book(edit self, take call: Call) -> Bool {
   true
 }
 
-// Whether this reply can leave at `start` without breaking any deadline.
-pub fn Timetable.can_send(self, position: Size, start: Int) -> Bool {
-  claim result
-    == (position < @calls.size
-      and max(@free_at, @calls[position].ready) <= start
-      and start + @calls[position].air_ms <= @calls[position].deadline
-      and can_follow(@calls.without(position), start + @calls[position].air_ms))
+// Whether this reply can leave at `start`, and have all the others follow it in time.
+pub spec fn Timetable.can_send(self, position: Int, start: Int) -> Bool {
+  0 <= position < @calls.size
+    and max(@free_at, @calls[position].ready) <= start
+    and start + @calls[position].air_ms <= @calls[position].deadline
+    and can_follow(@calls.without(position), start + @calls[position].air_ms)
+}
 
-  if position >= @calls.size { return false }
-  call = @calls[position]
-  latest = if position == 0 { @starts[0] } else { @starts[0] - call.air_ms }
-  max(@free_at, call.ready) <= start <= latest
+// Returns the last moment at which each reply could leave ahead of all the others. The bookings
+// before its own are no guide to that, since they may be early only to leave room for it.
+pub fn Timetable.last_chances(self) -> List<Int> {
+  claim result.size == @calls.size
+  claim every i in 0..@calls.size { @is_last_chance(i, result[i]) }
+  claim @calls.is_empty() or result[0] == @starts[0]
+
+  // The replies so far take `ahead_ms` on the air, and have to begin by `ahead_by`.
+  var chances = List<Int>(), ahead_ms = 0, ahead_by: Int = end_of_clock
+  for position, call in @calls {
+    invariant chances.size == position
+    invariant if position == 0 { ahead_by == end_of_clock } else { chances[0] == @starts[0] }
+    invariant every i in 0..position { @is_last_chance(i, chances[i]) }
+    invariant ahead_ms == air_time(@calls[..position])
+    invariant has_to_begin_by(@calls[..position], ahead_by)
+
+    var end = min(call.deadline, ahead_by)
+    if position + 1 < @calls.size { end = min(end, @starts[position + 1] - ahead_ms) }
+    proof finds_last_chance(self, position, ahead_by, end)
+    proof one_more_is_ahead(@calls, position, ahead_by)
+    chances.push(end - call.air_ms)
+    ahead_ms += call.air_ms
+    ahead_by = min(ahead_by, call.deadline - ahead_ms)
+  }
+
+  chances
+}
+
+pub spec fn Timetable.is_last_chance(self, position: Int, time: Int) -> Bool {
+  0 <= position < @calls.size and every start: Int {
+    @can_send(position, start) == (max(@free_at, @calls[position].ready) <= start <= time)
+  }
 }
 
 // Removes a call, and keeps the link busy with its reply.
@@ -211,6 +239,7 @@ pub fn Timetable.send(edit self, position: Size, start: Millis) -> Call {
   _ = @starts.remove(position)
   @free_at = start + call.air_ms
   postpone(@calls, edit @starts)
+  proof follows_until_its_booking(@calls, @starts, 0, @free_at)
   call
 }
 

@@ -42,12 +42,20 @@ test "a call is refused if it would break an earlier promise" {
   expect timetable.bookings() == [(1, 10)]
 }
 
-test "a reply may go out of turn only if it's over before the first booking" {
+test "a reply may go out of turn only if the others can follow it in time" {
   var timetable = timetable_of([call(1, 50, 10, 60), call(2, 0, 20, 100)])
-  expect timetable.can_send(1, 30) and not timetable.can_send(1, 31)
-  expect not timetable.can_send(0, 49)
+  expect timetable.last_chances() == [50, 30]
   expect timetable.send(1, 30).id == 2
   expect timetable.free_at == 50
+}
+
+test "a reply's own booking doesn't keep it from going out of turn, but a later one may" {
+  var timetable = timetable_of([call(1, 50, 10, 100), call(2, 0, 30, 100)])
+  expect timetable.bookings() == [(1, 60), (2, 70)]
+  expect timetable.last_chances() == [60, 60]
+
+  expect timetable.book(call(3, 0, 20, 110))
+  expect timetable.last_chances() == [50, 50, 40]
 }
 
 test "when a reply leaves early, the others can be held for longer" {

@@ -69,12 +69,30 @@ proof fn first_opening_is_soonest(
   }
 }
 
+spec fn air_time(calls: [Call]) -> Int { calls.sum(call => call.air_ms) }
+
+spec fn has_to_begin_by(calls: [Call], latest: Int) -> Bool {
+  latest <= end_of_clock and every time: Int {
+    if time <= end_of_clock { can_follow(calls, time) == (time <= latest) }
+  }
+}
+
 pub proof fn can_follow_sooner(calls: [Call], sooner: Int, time: Int) {
   require sooner <= time
   claim if can_follow(calls, time) { can_follow(calls, sooner) }
 
   if calls.first() is some(first) {
     can_follow_sooner(calls[1..], sooner + first.air_ms, time + first.air_ms)
+  }
+}
+
+proof fn follows_in_two_parts(front: [Call], back: [Call], time: Int) {
+  claim can_follow(front + back, time)
+    == (can_follow(front, time) and can_follow(back, time + air_time(front)))
+
+  if front.size > 0 {
+    prove (front + back)[1..] == front[1..] + back
+    follows_in_two_parts(front[1..], back, time + front[0].air_ms)
   }
 }
 
@@ -92,5 +110,52 @@ pub proof fn follows_until_its_booking(calls: [Call], starts: [Int], at: Int, ti
   if at < calls.size {
     prove calls[at..][1..] == calls[at + 1..]
     follows_until_its_booking(calls, starts, at + 1, time + calls[at].air_ms)
+  }
+}
+
+proof fn one_more_is_ahead(calls: [Call], position: Int, latest: Int) {
+  require 0 <= position < calls.size and has_to_begin_by(calls[..position], latest)
+
+  spec ahead = calls[..position + 1]
+  claim has_to_begin_by(ahead, min(latest, calls[position].deadline - air_time(ahead)))
+
+  prove ahead == calls[..position] + [calls[position]]
+  prove every time: Int {
+    can_follow(ahead, time)
+      == (can_follow(calls[..position], time)
+        and time + air_time(ahead) <= calls[position].deadline)
+  } by {
+    follows_in_two_parts(calls[..position], [calls[position]], time)
+  }
+}
+
+proof fn finds_last_chance(timetable: Timetable, position: Int, ahead_by: Int, end: Int) {
+  spec calls = timetable.calls
+
+  require 0 <= position < calls.size and has_to_begin_by(calls[..position], ahead_by)
+  require end == min(
+    min(calls[position].deadline, ahead_by),
+    if position + 1 < calls.size {
+      timetable.starts[position + 1] - air_time(calls[..position])
+    } else {
+      ahead_by
+    },
+  )
+
+  claim timetable.is_last_chance(position, end - calls[position].air_ms)
+
+  prove calls.without(position) == calls[..position] + calls[position + 1..]
+  prove every start: Int {
+    timetable.can_send(position, start)
+      == (max(timetable.free_at, calls[position].ready) <= start <= end - calls[position].air_ms)
+  } by {
+    spec arrival = start + calls[position].air_ms
+    follows_in_two_parts(calls[..position], calls[position + 1..], arrival)
+    follows_until_its_booking(
+      calls,
+      timetable.starts,
+      position + 1,
+      arrival + air_time(calls[..position]),
+    )
   }
 }
