@@ -261,10 +261,24 @@ test "generated sessions at the same time each get the answers that they'd get a
   })
 }
 
+// Sends the text, and reads nothing.
+fn send_unread(connection: Str, text: Str) {
+  expect write_bytes(connection, text, 0s).bytes().is_empty()
+}
+
 test "a client that stops reading doesn't hold up another" with scenarios {
   with_server(() => {
-    _ = write_bytes_until("a", "call maps tile 0 16777216 urgent\nfinish\n", 1s, _ => true)
+    send_unread("a", "call maps tile 0 16777216 urgent\nfinish\n")
+    scenarios.wait(1s)
     expect send("b", "advance 1") == "now 1"
+  })
+}
+
+test "a client that stops reading for two minutes still gets its reply" with scenarios {
+  with_server(() => {
+    send_unread("a", "call maps tile 0 1000000 urgent\nfinish\n")
+    scenarios.wait(2m)
+    expect write_bytes("a", "", 1s).bytes().ends_with("{".".repeat(1_000_000)}\nnow 1000\n")
   })
 }
 
