@@ -282,6 +282,32 @@ test "a client that stops reading for two minutes still gets its reply" with sce
   })
 }
 
+// The second reply is more than the network will hold for a client that isn't reading.
+const long_session = "call a b 0 9 urgent\nfinish\ncall a b 0 200000 urgent\nfinish\nreport\n"
+
+type Cut = Int where 1 <= it <= long_session.size
+type PauseSeconds = Int where 0 <= it < 600
+
+test "wherever a client pauses, it loses nothing if it's back within ten minutes" (
+  cut: Cut,
+  seconds: PauseSeconds,
+) with scenarios {
+  with_server(() => {
+    send_unread("a", long_session[..cut])
+    scenarios.wait(Duration.from_seconds(seconds))
+    expect write_bytes("a", long_session[cut..], 1s).bytes()
+      == write_bytes("unhurried", long_session, 1s).bytes()
+  })
+}
+
+test "wherever a client pauses, it's gone after ten minutes" (cut: Cut) with scenarios {
+  with_server(() => {
+    send_unread("a", long_session[..cut])
+    scenarios.wait(605s)
+    expect write_bytes("a", "", 1s).is_closed()
+  })
+}
+
 test "the clock can't run past its end" with scenarios {
   with_server(() => {
     expect send("a", "advance 100000000000") == "now 100000000000"
