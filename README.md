@@ -69,7 +69,7 @@ A command that can't be carried out changes nothing, and gets one of these:
 - `refused radio_in_use`: a call has already been accepted.
 - `error usage: …`: an argument is wrong. A name has up to 32 ASCII letters, digits, `_`, `-` or `.`, and a reply up to 16 MiB. A radio's numbers go up to 10 J, 100 W, 100 W, an hour and 10 MB a millisecond, and its speed is at least 1.
 
-The connection is closed after a line that isn't a command or is over 256 bytes, and after ten minutes of silence. Blank lines are ignored.
+The connection is closed after a line that isn't a command or is over 256 bytes, and after ten minutes of silence or of not reading what the server is trying to send. Blank lines are ignored.
 
 ## When a reply leaves
 The link carries one whole reply at a time. Each accepted call gets a booking on it, as late as its deadline allows, and its reply leaves earlier only if all the others can still follow it in time, in their order. `why=` gives the reason:

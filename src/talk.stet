@@ -13,7 +13,9 @@ const max_line_size = 256
 const filler: List<u8> = List.filled(64 << 10, '.')
 
 pub const options: listener.Options = listener.Options {
-  idle_timeout: 10m,  // A phone is lost with its connection, so leave time to type or to think.
+  // A phone is lost with its connection, so leave time to type, to think or to read.
+  idle_timeout: 10m,
+  write_timeout: 10m,
   shutdown_timeout: 4s,
   files_per_connection: 0,
   memory_per_connection: 1 << 20,  // A phone with the most calls and apps takes about 800 KB.
