@@ -41,6 +41,7 @@ pub fn next_departure(timetable: Timetable, last_used: Millis, radio: Radio) -> 
   last_chances = timetable.last_chances()
   var next = Departure { position: 0, start: timetable.starts[0], reason: :deadline }
   for position, call in timetable.calls {
+    // An urgent reply goes out of turn only as :urgent.
     invariant next.position == 0
       or next.reason is :urgent
       or not timetable.calls[next.position].is_urgent

@@ -198,12 +198,11 @@ pub fn Timetable.last_chances(self) -> List<Int> {
   claim every i in 0..@calls.size { @is_last_chance(i, result[i]) }
   claim @calls.is_empty() or result[0] == @starts[0]
 
-  // The replies so far take `ahead_ms` on the air, and have to begin by `ahead_by`.
   var chances = List<Int>(), ahead_ms = 0, ahead_by: Int = end_of_clock
   for position, call in @calls {
-    invariant chances.size == position
     invariant if position == 0 { ahead_by == end_of_clock } else { chances[0] == @starts[0] }
-    invariant every i in 0..position { @is_last_chance(i, chances[i]) }
+
+    // The replies so far take `ahead_ms` on the air, and have to begin by `ahead_by`.
     invariant ahead_ms == air_time(@calls[..position])
     invariant has_to_begin_by(@calls[..position], ahead_by)
 
@@ -219,6 +218,7 @@ pub fn Timetable.last_chances(self) -> List<Int> {
   chances
 }
 
+// Whether this reply, once it's finished and the link is free, can be sent just until `time`.
 pub spec fn Timetable.is_last_chance(self, position: Int, time: Int) -> Bool {
   0 <= position < @calls.size and every start: Int {
     @can_send(position, start) == (max(@free_at, @calls[position].ready) <= start <= time)

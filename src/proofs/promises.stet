@@ -21,6 +21,7 @@ proof fn is_same_wait(before: Timetable, replies: [Reply], time: Int, others: [R
   )
 }
 
+// No two waiting calls have the same id.
 proof fn takes_out_one(waiting: Timetable, position: Int) {
   spec calls = waiting.calls
 
@@ -28,12 +29,6 @@ proof fn takes_out_one(waiting: Timetable, position: Int) {
 
   spec id = calls[position].id
   claim calls.filter(call => call.id != id) == calls.without(position)
-
-  prove calls == calls[..position] + [calls[position]] + calls[position + 1..]
-  filter_all(calls[..position], call => call.id != id)
-  filter_all(calls[position + 1..], call => call.id != id)
-  filter_join(calls[..position], [calls[position]], call => call.id != id)
-  filter_join(calls[..position] + [calls[position]], calls[position + 1..], call => call.id != id)
 }
 
 // Until the first booking, only the others' deadlines can keep a finished reply off a free link.
@@ -45,10 +40,10 @@ proof fn is_kept_by_others(waiting: Timetable, position: Int, since: Int, time: 
 
   spec air_ms = waiting.calls[position].air_ms
   takes_out_one(waiting, position)
-  timetable.follows_until_its_booking(waiting.calls, waiting.starts, 0, since)
   timetable.can_follow_sooner(waiting.calls.without(position), since + air_ms, time + air_ms)
 }
 
+// When a reply leaves, the others go on waiting in the same order.
 proof fn remains_after(
   before: Timetable,
   replies: [Reply],
@@ -60,13 +55,6 @@ proof fn remains_after(
   require is_what_remains(before, replies, waiting) and 0 <= position < waiting.calls.size
   require reply.call == waiting.calls[position] and waiting.free_at <= reply.start < time
   claim waiting_at(before, replies + [reply], time) == waiting.calls.without(position)
-
-  takes_out_one(waiting, position)
-  prove before.calls.has(reply.call)
-  prove every call in before.calls {
-    has_left_by(replies + [reply], call, time - 1)
-      == (has_left_by(replies, call, waiting.free_at - 1) or call.id == reply.call.id)
-  }
 
   filters_in_turn(
     before.calls,
@@ -118,7 +106,6 @@ proof fn is_blocked(
   is_same_wait(before, replies, time, replies, waiting.free_at)
   spec position = waiting.calls.find(urgent) else 0
   spec soonest = max(waiting.free_at, urgent.ready)
-  prove policy.does_not_hold_if_urgent(waiting, next, position)
   if not waiting.can_send(position, soonest) { is_kept_by_others(waiting, position, soonest, time) }
 }
 

@@ -71,6 +71,7 @@ proof fn first_opening_is_soonest(
 
 spec fn air_time(calls: [Call]) -> Int { calls.sum(call => call.air_ms) }
 
+// Whether `latest` is the last time on the clock from which these replies can follow.
 spec fn has_to_begin_by(calls: [Call], latest: Int) -> Bool {
   latest <= end_of_clock and every time: Int {
     if time <= end_of_clock { can_follow(calls, time) == (time <= latest) }
@@ -91,13 +92,12 @@ proof fn follows_in_two_parts(front: [Call], back: [Call], time: Int) {
     == (can_follow(front, time) and can_follow(back, time + air_time(front)))
 
   if front.size > 0 {
-    prove (front + back)[1..] == front[1..] + back
     follows_in_two_parts(front[1..], back, time + front[0].air_ms)
   }
 }
 
 // A booking is the last moment at which its reply, and those after it, could begin to leave.
-pub proof fn follows_until_its_booking(calls: [Call], starts: [Int], at: Int, time: Int) {
+proof fn follows_until_its_booking(calls: [Call], starts: [Int], at: Int, time: Int) {
   require fits_in_order(calls, starts) and is_as_late_as_possible(calls, starts)
   require 0 <= at <= calls.size
   claim can_follow(calls[at..], time) == (at == calls.size or time <= starts[at])
@@ -108,7 +108,6 @@ pub proof fn follows_until_its_booking(calls: [Call], starts: [Int], at: Int, ti
   decreases calls.size - at
 
   if at < calls.size {
-    prove calls[at..][1..] == calls[at + 1..]
     follows_until_its_booking(calls, starts, at + 1, time + calls[at].air_ms)
   }
 }
@@ -119,7 +118,6 @@ proof fn one_more_is_ahead(calls: [Call], position: Int, latest: Int) {
   spec ahead = calls[..position + 1]
   claim has_to_begin_by(ahead, min(latest, calls[position].deadline - air_time(ahead)))
 
-  prove ahead == calls[..position] + [calls[position]]
   prove every time: Int {
     can_follow(ahead, time)
       == (can_follow(calls[..position], time)
@@ -129,6 +127,7 @@ proof fn one_more_is_ahead(calls: [Call], position: Int, latest: Int) {
   }
 }
 
+// A reply that goes first has to be over in time for itself, those ahead of it and those behind.
 proof fn finds_last_chance(timetable: Timetable, position: Int, ahead_by: Int, end: Int) {
   spec calls = timetable.calls
 
@@ -144,7 +143,6 @@ proof fn finds_last_chance(timetable: Timetable, position: Int, ahead_by: Int, e
 
   claim timetable.is_last_chance(position, end - calls[position].air_ms)
 
-  prove calls.without(position) == calls[..position] + calls[position + 1..]
   prove every start: Int {
     timetable.can_send(position, start)
       == (max(timetable.free_at, calls[position].ready) <= start <= end - calls[position].air_ms)
