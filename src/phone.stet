@@ -261,6 +261,7 @@ fn Phone.send_until(edit self, time: Millis) -> List<Reply> {
     replies.push(reply)
   }
 
+  proof loses_no_call(@accepted, @sent, old @timetable.calls, replies, @timetable.calls)
   @sent = proof_only(@sent + replies)
   replies
 }

@@ -201,6 +201,19 @@ proof fn gives_its_reason(
   }
 }
 
+// The prover can find this inside `send_until`, but only by a long search.
+proof fn loses_no_call(
+  accepted: [Call],
+  sent: [Reply],
+  before: [Call],
+  replies: [Reply],
+  after: [Call],
+) {
+  require is_permutation(accepted, sent.map(reply => reply.call) + before)
+  require is_permutation(before, replies.map(reply => reply.call) + after)
+  claim is_permutation(accepted, (sent + replies).map(reply => reply.call) + after)
+}
+
 proof fn nothing_is_left_out(bill: Bill, calls: [Call]) {
   require history.calls(bill.history) == history.calls_of(calls)
   require history.replies(bill.history).sum(each => each.air_ms) == calls.sum(call => call.air_ms)
