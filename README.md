@@ -77,7 +77,7 @@ The link carries one whole reply at a time. Each accepted call gets a booking on
 - `burst`: the radio has just carried a call or another reply.
 - `awake`: the radio is idle but not yet asleep. Using it starts its tail again, so the reply is held instead if that would cost more than a wakeup and it can wait for a job that will finish after the radio sleeps.
 - `before_urgent`: it's first in line, and a finished urgent reply can't go ahead without making some reply late.
-- `deadline`: it can't be held any longer.
+- `deadline`: it can't be held any longer, with the bookings kept in their order.
 
 An app pays for its own time on the air. The apps in a burst, whether they called or were answered, pay equal parts of the wakeup before it and the idle time after it. The timing is a rule of thumb and not an optimum, so a saving can be negative, as when a large reply is held that could have filled idle time.
 
@@ -86,7 +86,7 @@ The proofs are about one phone, from a parsed command to the replies and bills t
 - **Deadlines.** A reply never leaves before its job has finished, and arrives by the deadline that was accepted. No call is still waiting at its deadline, and replies never overlap.
 - **One reply each.** Every accepted call has an id of its own, and has had exactly one reply or is still waiting. After `finish`, none is waiting.
 - **Accepting.** A call is accepted exactly when it's within the limits and its wait covers the earliest arrival. That's the wait that `too_soon` names, and an urgent call's deadline. It passes over no gap between the bookings that's long enough, and no other timing of them in the same order would give a sooner one. So on a free link it's just the job's time plus its air time. A different order might do better.
-- **Urgent replies.** In what `advance` and `finish` return, a finished urgent reply waits only while an earlier reply is still on the air, another urgent one leaves, or the others couldn't all follow it in time, in their order. In that last case, the link is left unused only while the job that's first in line is still running.
+- **Urgent replies.** In what `advance` and `finish` return, a finished urgent reply waits only while a reply is already on the air (even one that could have waited for it), another urgent one leaves, or the others couldn't all follow it in time, in their order. In that last case, the link is left unused only while the job that's first in line is still running.
 - **Reasons.** `urgent` is given just to urgent replies. A `burst` reply leaves just as the radio's last use ends, and an `awake` one within the tail after it. So a reply that isn't urgent wakes the radio only if its booking has come, or it's first in line and a finished urgent one can't go ahead.
 - **Energy.** In both bills, the apps' shares add up to the microjoule to the cost of the radio's wakeups, air time and idle time. There's a wakeup for the first use and after each pause that's longer than the tail, and no other. The idle time after every burst is counted, including the last.
 - **The comparison.** Both bills are on the phone's radio, list the same apps, and count every accepted call at its time and the air time of every reply. One has each reply when it left, or if it's still waiting, at a time that meets its deadline. The other hands each to the link as its job finishes.
@@ -94,7 +94,7 @@ The proofs are about one phone, from a parsed command to the replies and bills t
 ## What's only tested
 - That a held reply takes each chance that "When a reply leaves" describes, which goes first when several could, and where a new booking goes in the order.
 - Which app pays what, and that a report has the waiting replies at just the times that they'd leave.
-- Which refusal a call gets, the parsing and printing of lines, the bodies, and that a connection passes each command to its phone and sends back the answer.
+- Which refusal a call gets, the parsing and printing of lines, the bodies, the ten-minute limit, and that a connection passes each command to its phone and sends back the answer.
 - That connections don't affect each other.
 
 For these, generated sessions are compared with plain models that step through every millisecond. Some run through the real server on a simulated network, alone and three at once, and every byte of the answers has to match. Their jobs, replies and radios are small, so the limits have tests written by hand, and test/run.stet takes the largest sizes through the built program.
