@@ -3,18 +3,16 @@
 import ./clock { Millis }
 import ./timetable { Call }
 
-// An app hands something to the link at `time`. It's a call if it has no air time.
+// An app hands something to the link at `time`. It comes from the phone if it has no air time.
 pub data Use { app: Text, time: Int, air_ms: Int }
 
-pub spec fn call_of(call: Call) -> Use { Use { app: call.app, time: call.called, air_ms: 0 } }
-
-pub spec fn calls_of(made: [Call]) -> [Use] { made.map(call => call_of(call)) }
+pub spec fn phone_use(app: Text, time: Millis) -> Use { Use { app, time, air_ms: 0 } }
 
 pub spec fn reply_of(call: Call, time: Millis) -> Use {
   Use { app: call.app, time, air_ms: call.air_ms }
 }
 
-pub spec fn calls(history: [Use]) -> [Use] { history.filter(each => each.air_ms == 0) }
+pub spec fn phone_uses(history: [Use]) -> [Use] { history.filter(each => each.air_ms == 0) }
 
 pub spec fn replies(history: [Use]) -> [Use] { history.filter(each => each.air_ms != 0) }
 

@@ -3,7 +3,7 @@ part promises, proofs/promises
 
 import ./baseline { Baseline }
 import ./clock { Millis, end_of_clock }
-import ./history
+import ./history { Use }
 import ./meter { Bill, Meter }
 import ./policy { Departure, Reason }
 import ./radio { Radio, ReplySize }
@@ -35,24 +35,28 @@ pub type Phone {
   meter: Meter,
   baseline: Baseline,
 
-  // Every call and every reply so far, for proofs alone.
+  // Every call, every reply and every use of the radio by the phone so far, for proofs alone.
   accepted: ProofOnly<List<Call>> = proof_only([]),
   sent: ProofOnly<List<Reply>> = proof_only([]),
+  phone_uses: ProofOnly<List<Use>> = proof_only([]),
 }
   // Each accepted call has an id of its own, and has had one reply or is still waiting for it.
   claim @accepted.size == @accepted_count and every i, call in @accepted { call.id == i + 1 }
   claim is_permutation(@accepted, @sent.map(reply => reply.call) + @timetable.calls)
   claim every reply in @sent { reply.is_on_time() }
 
-  // The meter has counted just those calls and replies, at the times that the client was told.
-  claim counts_as_sent(@meter.bill, @accepted, @sent)
+  // Only an app that has had a call accepted uses the radio.
+  claim every each in @phone_uses { has_app(@accepted, each.app) }
+
+  // The meter has counted just those uses and replies, at the times that the client was told.
+  claim counts_as_sent(@meter.bill, @phone_uses, @sent)
   claim history.has_none_after(@meter.bill.history, @now)
 
   // The policy and the meter agree on when the radio was last used.
   claim @last_used == history.end(@meter.bill.history)
 
-  // The baseline has been given the same calls, and the same radio.
-  claim @baseline.added == @accepted
+  // The baseline has been given the same calls, the same uses, and the same radio.
+  claim @baseline.added == @accepted and @baseline.phone_uses() == @phone_uses
   claim history.has_none_after(@baseline.meter.bill.history, @now)
   claim @meter.bill.radio == @radio and @baseline.meter.bill.radio == @radio
 
@@ -87,27 +91,24 @@ pub fn Phone.set_radio(edit self, radio: Radio) {
 pub fn Phone.accept(edit self, request: Request) -> Call {
   claim succeeds == (old self).can_promise(request)
   claim if fails { identical(self, old self) }
-  claim if fails :too_soon(shortest_wait) {
-    @now + shortest_wait
-      == @timetable.earliest_arrival(@now + request.work_ms, @radio.air_time(request.size))
+  claim if fails :too_soon(shortest_wait) { @names_shortest_wait(request, shortest_wait) }
+  claim if succeeds { @has_booked(old self, request, result) }
+  claim if succeeds {
+    @phone_uses == old @phone_uses + [history.phone_use(request.app, @now)]
   }
 
-  claim if succeeds {
-    is_permutation(@timetable.calls, old @timetable.calls + [result])
-  }
+  call = @book(request)
+  @use_radio(call.app)
+  call
+}
 
-  claim if succeeds { @accepted == old @accepted + [result] and @sent == old @sent }
-  claim if succeeds { result.app == request.app and result.job == request.job }
-  claim if succeeds { result.size == request.size and result.called == @now }
-  claim if succeeds { result.ready == @now + request.work_ms and @now == old @now }
-  claim if succeeds { result.air_ms == @radio.air_time(request.size) }
-  claim if succeeds { result.is_urgent == (request.wait is :urgent) }
-  claim if succeeds {
-    match request.wait {
-      :up_to(wait) => result.deadline == @now + wait
-      :urgent => result.deadline == (old @timetable).earliest_arrival(result.ready, result.air_ms)
-    }
-  }
+// Does all that accepting a call takes, except to use the radio.
+fn Phone.book(edit self, request: Request) -> Call {
+  claim succeeds == (old self).can_promise(request)
+  claim if fails { identical(self, old self) }
+  claim if fails :too_soon(shortest_wait) { @names_shortest_wait(request, shortest_wait) }
+  claim if succeeds { @has_booked(old self, request, result) }
+  claim @phone_uses == old @phone_uses and @last_used == old @last_used
 
   if @timetable.calls.size >= max_waiting_calls { fail Refusal.too_many_calls }
   if not @has_room_for_app(request.app) { fail Refusal.too_many_apps }
@@ -135,10 +136,19 @@ pub fn Phone.accept(edit self, request: Request) -> Call {
 
   @accepted_count = call.id
   @accepted = proof_only(@accepted + [call])
-  @last_used = max(@last_used, @now)
-  @meter.record(call.app, @now, 0)
   @baseline.add(call)
   call
+}
+
+// Counts something that the phone sends, in both bills.
+fn Phone.use_radio(edit self, app: Str) {
+  proved require has_app(@accepted, app)
+  claim @phone_uses == old @phone_uses + [history.phone_use(app, @now)]
+
+  @phone_uses = proof_only(@phone_uses + [history.phone_use(app, @now)])
+  @last_used = max(@last_used, @now)
+  @meter.record(app, @now, 0)
+  @baseline.use_radio(app, @now)
 }
 
 fn Phone.has_room_for_app(self, app: Str) -> Bool {
@@ -199,10 +209,10 @@ pub data Report { timed: Bill, immediate: Bill }
 // Both bills run on until every accepted call is answered and the radio is asleep. If they stopped
 // at the present, a reply that's being held would look as if it were free.
 pub fn Phone.report(self) -> Report {
-  // Both count every accepted call and its reply, on the same radio.
+  // Both count every use by the phone and every accepted call's reply, on the same radio.
   claim result.timed.is_final(@radio) and result.immediate.is_final(@radio)
-  claim counts_as_sent(result.timed, @accepted, @finished().sent)
-  claim baseline.counts_at_once(result.immediate, @accepted)
+  claim counts_as_sent(result.timed, @phone_uses, @finished().sent)
+  claim baseline.counts_at_once(result.immediate, @phone_uses, @accepted)
 
   // So no saving comes from leaving out an app, or any time on the air.
   claim leaves_nothing_out(result.timed, @accepted)
@@ -210,13 +220,13 @@ pub fn Phone.report(self) -> Report {
 
   finished = @finished()
   report = Report { timed: finished.meter.final_bill(), immediate: (copy @baseline).final_bill() }
-  proof nothing_is_left_out_as_sent(report.timed, @accepted, finished.sent)
-  proof nothing_is_left_out_at_once(report.immediate, @accepted)
+  proof nothing_is_left_out_as_sent(report.timed, @phone_uses, @accepted, finished.sent)
+  proof nothing_is_left_out_at_once(report.immediate, @phone_uses, @accepted)
   report
 }
 
 fn Phone.finished(self) -> Phone {
-  claim result.accepted == @accepted and result.radio == @radio
+  claim result.accepted == @accepted and result.phone_uses == @phone_uses and result.radio == @radio
   claim @sent.is_prefix_of(result.sent) and result.timetable.calls.is_empty()
 
   var finished = self
@@ -243,7 +253,7 @@ fn Phone.send_until(edit self, time: Millis) -> List<Reply> {
     invariant every reply in replies { reply.start <= time }
     invariant @timetable.free_at == last_arrival(replies, old @timetable.free_at)
     invariant old @now <= @now <= max(old @now, time) and @now <= @timetable.free_at
-    invariant counts_as_sent(@meter.bill, @accepted, @sent + replies)
+    invariant counts_as_sent(@meter.bill, @phone_uses, @sent + replies)
     invariant history.has_none_after(@meter.bill.history, @now)
     invariant @last_used == history.end(@meter.bill.history) and @meter.bill.radio == @radio
     invariant @timetable.free_at == max(@now, @last_used)

@@ -6,6 +6,37 @@ pub spec fn Reply.is_on_time(self) -> Bool {
   @call.ready <= @start and @start + @call.air_ms <= @call.deadline
 }
 
+// Whether the phone has gone from `before` to accepting just this call, on the request's terms.
+spec fn Phone.has_booked(self, before: Phone, request: Request, call: Call) -> Bool {
+  is_permutation(@timetable.calls, before.timetable.calls + [call])
+    and @accepted == before.accepted + [call]
+    and @sent == before.sent
+    and @now == before.now
+    and is_call_for(call, request, @now, @radio)
+    and if call.is_urgent {
+      call.deadline == before.timetable.earliest_arrival(call.ready, call.air_ms)
+    }
+}
+
+spec fn is_call_for(call: Call, request: Request, time: Int, radio: Radio) -> Bool {
+  call.app == request.app
+    and call.job == request.job
+    and call.size == request.size
+    and call.called == time
+    and call.ready == time + request.work_ms
+    and call.air_ms == radio.air_time(request.size)
+    and call.is_urgent == (request.wait is :urgent)
+    and if request.wait is :up_to(wait) { call.deadline == time + wait }
+}
+
+spec fn Phone.names_shortest_wait(self, request: Request, wait: Int) -> Bool {
+  @now + request.work_ms <= end_of_clock
+    and @now + wait
+      == @timetable.earliest_arrival(@now + request.work_ms, @radio.air_time(request.size))
+}
+
+spec fn has_app(calls: [Call], app: Str) -> Bool { calls.any(call => call.app == app) }
+
 // Each call is either answered once or still waiting. The replies are on time, and never overlap.
 spec fn sends(before: Timetable, replies: [Reply], after: Timetable) -> Bool {
   is_permutation(before.calls, replies.map(reply => reply.call) + after.calls)
@@ -99,9 +130,9 @@ spec fn is_ahead_of_urgent(waiting: [Call], call: Call, time: Int) -> Bool {
   }
 }
 
-// Whether the bill is for just these calls and these replies, each at its own time.
-spec fn counts_as_sent(bill: Bill, calls: [Call], replies: [Reply]) -> Bool {
-  history.calls(bill.history) == history.calls_of(calls)
+// Whether the bill is for just these uses by the phone and these replies, each at its own time.
+spec fn counts_as_sent(bill: Bill, phone_uses: [Use], replies: [Reply]) -> Bool {
+  history.phone_uses(bill.history) == phone_uses
     and history.replies(bill.history)
       == replies.map(reply => history.reply_of(reply.call, reply.start))
 }

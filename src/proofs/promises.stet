@@ -215,21 +215,29 @@ proof fn loses_no_call(
 }
 
 proof fn nothing_is_left_out(bill: Bill, calls: [Call]) {
-  require history.calls(bill.history) == history.calls_of(calls)
-  require history.replies(bill.history).sum(each => each.air_ms) == calls.sum(call => call.air_ms)
-  require every each in history.replies(bill.history) { calls.any(call => call.app == each.app) }
+  spec replies = history.replies(bill.history)
+
+  require every each in history.phone_uses(bill.history) { has_app(calls, each.app) }
+  require replies.sum(each => each.air_ms) == calls.sum(call => call.air_ms)
+  require every each in replies { has_app(calls, each.app) }
+  require every call in calls { replies.any(each => each.app == call.app) }
+
   claim leaves_nothing_out(bill, calls)
 
-  prove bill.history.sum(each => each.air_ms)
-    == history.replies(bill.history).sum(each => each.air_ms)
-  prove every call in calls { bill.history.has(history.call_of(call)) }
-  prove every each in bill.history { calls.any(call => call.app == each.app) } by {
-    prove history.calls(bill.history).has(each) or history.replies(bill.history).has(each)
+  prove bill.history.sum(each => each.air_ms) == replies.sum(each => each.air_ms)
+  prove every each in bill.history { has_app(calls, each.app) } by {
+    prove history.phone_uses(bill.history).has(each) or replies.has(each)
   }
 }
 
-proof fn nothing_is_left_out_as_sent(bill: Bill, calls: [Call], replies: [Reply]) {
-  require counts_as_sent(bill, calls, replies)
+proof fn nothing_is_left_out_as_sent(
+  bill: Bill,
+  phone_uses: [Use],
+  calls: [Call],
+  replies: [Reply],
+) {
+  require counts_as_sent(bill, phone_uses, replies)
+  require every each in phone_uses { has_app(calls, each.app) }
   require is_permutation(calls, replies.map(reply => reply.call))
   claim leaves_nothing_out(bill, calls)
 
@@ -238,8 +246,9 @@ proof fn nothing_is_left_out_as_sent(bill: Bill, calls: [Call], replies: [Reply]
   nothing_is_left_out(bill, calls)
 }
 
-proof fn nothing_is_left_out_at_once(bill: Bill, calls: [Call]) {
-  require baseline.counts_at_once(bill, calls)
+proof fn nothing_is_left_out_at_once(bill: Bill, phone_uses: [Use], calls: [Call]) {
+  require baseline.counts_at_once(bill, phone_uses, calls)
+  require every each in phone_uses { has_app(calls, each.app) }
   claim leaves_nothing_out(bill, calls)
 
   at_once = baseline.at_once(calls)
