@@ -1,19 +1,33 @@
 // Formats the lines that the server sends.
+import ./clock { Millis }
 import ./meter { Bill }
-import ./phone { Refusal, Reply, Report }
+import ./phone { Refusal, Reply, Report, Round }
 import ./timetable { Call }
 
 type Millijoules = Decimal(3)
 
 pub fn accepted(call: Call) -> Text { "accepted {call.id} deadline={call.deadline}\n" }
 
-pub fn refused(refusal: Refusal) -> Text {
+pub fn refused(refusal: Refusal) -> Text { "refused {explanation(refusal)}\n" }
+
+pub fn round(started: Round, time: Millis) -> Text {
+  match started {
+    :accepted(call) => "round {call.id} {call.app} {call.job} at={time} deadline={call.deadline}\n"
+    :skipped(request, reason) =>
+      "skipped {request.app} {request.job} at={time} {explanation(reason)}\n"
+  }
+}
+
+fn explanation(refusal: Refusal) -> Text {
   match refusal {
-    :too_soon(shortest_wait) => "refused too_soon shortest_wait={shortest_wait}\n"
-    :too_many_calls => "refused too_many_calls\n"
-    :too_many_apps => "refused too_many_apps\n"
-    :radio_in_use => "refused radio_in_use\n"
-    :past_end_of_clock => "refused past_end_of_clock\n"
+    :too_soon(shortest_wait) => "too_soon shortest_wait={shortest_wait}"
+    :too_many_calls => "too_many_calls"
+    :too_many_apps => "too_many_apps"
+    :radio_in_use => "radio_in_use"
+    :past_end_of_clock => "past_end_of_clock"
+    :already_repeating => "already_repeating"
+    :too_many_repeats => "too_many_repeats"
+    :too_many_rounds => "too_many_rounds"
   }
 }
 

@@ -1,12 +1,19 @@
 // Parses the lines that a client sends.
 import ./clock { Millis }
-import ./phone { Request, Wait }
+import ./phone { Period, Request, Wait }
 import ./radio { Milliwatts, Radio, ReplySize, Speed, Tail, WakeEnergy }
 
 const max_name_size = 32
 const name_bytes = ascii_set_where(c => c.is_letter() or c.is_digit() or c is '_' | '-' | '.')
 
-pub type Command = call(Request) | advance(Millis) | finish | report | radio(Radio) | bodies(Bool)
+pub type Command =
+  | call(Request)
+  | repeat(Request, Period)
+  | advance(Millis)
+  | finish
+  | report
+  | radio(Radio)
+  | bodies(Bool)
 
 // `usage` means that the line names a command, but its arguments are wrong.
 pub type BadLine = not_a_command | usage(Text)
@@ -19,6 +26,8 @@ pub fn parse(line: [u8]) -> Command {
   match name {
     "call" =>
       parse_call(arguments) else fail BadLine.usage("call APP JOB WORK_MS BYTES WAIT_MS|urgent")
+    "repeat" => parse_repeat(arguments)
+      else fail BadLine.usage("repeat APP JOB WORK_MS BYTES WAIT_MS|urgent PERIOD_MS")
     "advance" => parse_advance(arguments) else fail BadLine.usage("advance MS")
     "finish" => if arguments.is_empty() { :finish } else { fail BadLine.usage("finish") }
     "report" => if arguments.is_empty() { :report } else { fail BadLine.usage("report") }
@@ -29,16 +38,23 @@ pub fn parse(line: [u8]) -> Command {
   }
 }
 
-fn parse_call(arguments: [Str]) -> Command? {
+fn parse_call(arguments: [Str]) -> Command? { :call(try parse_request(arguments)) }
+
+fn parse_repeat(arguments: [Str]) -> Command? {
+  period = try Period.of(try parse_millis(try arguments.last()))
+  :repeat(try parse_request(arguments[..arguments.size - 1]), period)
+}
+
+fn parse_request(arguments: [Str]) -> Request? {
   [app, job, work, size, wait] = arguments else return none
   if not is_name(app) or not is_name(job) { return none }
-  :call(Request {
+  Request {
     app,
     job,
     work_ms: try parse_millis(work),
     size: try ReplySize.of(try size.parse_digits(10)),
     wait: if wait == "urgent" { Wait.urgent } else { :up_to(try parse_millis(wait)) },
-  })
+  }
 }
 
 fn parse_advance(arguments: [Str]) -> Command? {

@@ -354,3 +354,119 @@ test "a shutdown doesn't wait for an idle client" with scenarios {
     expect checkpoint().at - since.at < 1000
   })
 }
+
+// Sends each line that begins with `>` on a new connection, and expects the lines below it.
+fn expect_dialog(dialog: Str) {
+  with_server(() => {
+    var seen = ""
+    expect send("a", "bodies off") == "ok"
+    for line in dialog.lines() {
+      if line.strip_prefix("> ") is some(command) { seen.add("{line}\n{send("a", command)}\n") }
+    }
+
+    expect seen == "{dialog}\n"
+  })
+}
+
+test "a reply that's due leaves first, and then that moment's rounds start, oldest first"
+    with scenarios {
+  expect_dialog("""
+    > repeat zed sync 0 1000 5000 30000
+    accepted 1 deadline=5000
+    > repeat abe poll 0 1000 urgent 30000
+    accepted 2 deadline=1
+    > advance 10
+    reply 2 abe poll bytes=1000 sent=0 arrives=1 held=0 why=urgent
+    reply 1 zed sync bytes=1000 sent=1 arrives=2 held=1 why=burst
+    now 10
+    > call maps tile 20000 5000 29995
+    accepted 3 deadline=30005
+    > advance 29990
+    reply 3 maps tile bytes=5000 sent=30000 arrives=30005 held=9990 why=deadline
+    round 4 zed sync at=30000 deadline=35000
+    round 5 abe poll at=30000 deadline=30006
+    now 30000
+    > advance 10
+    reply 5 abe poll bytes=1000 sent=30005 arrives=30006 held=5 why=urgent
+    reply 4 zed sync bytes=1000 sent=30006 arrives=30007 held=6 why=burst
+    now 30010
+    """)
+}
+
+test "a round is skipped if it can't arrive before the clock ends" with scenarios {
+  expect_dialog("""
+    > advance 99999997000
+    now 99999997000
+    > repeat a j 0 1 500 1000
+    accepted 1 deadline=99999997500
+    > advance 3001
+    refused past_end_of_clock
+    > advance 3000
+    reply 1 a j bytes=1 sent=99999997000 arrives=99999997001 held=0 why=burst
+    round 2 a j at=99999998000 deadline=99999998500
+    reply 2 a j bytes=1 sent=99999998000 arrives=99999998001 held=0 why=awake
+    round 3 a j at=99999999000 deadline=99999999500
+    reply 3 a j bytes=1 sent=99999999000 arrives=99999999001 held=0 why=awake
+    skipped a j at=100000000000 past_end_of_clock
+    now 100000000000
+    > advance 0
+    now 100000000000
+    """)
+}
+
+test "a round counts toward the waiting calls, and is skipped until there's room" with scenarios {
+  with_server(() => {
+    _ = send("a", "bodies off\nrepeat a j 1001 0 urgent 1")
+    expect send("a", "advance 1002").lines().last_items(7) == [
+      "round 1000 a j at=999 deadline=2001",
+      "skipped a j at=1000 too_many_calls",
+      "reply 1 a j bytes=0 sent=1001 arrives=1002 held=0 why=urgent",
+      "round 1001 a j at=1001 deadline=2003",
+      "reply 2 a j bytes=0 sent=1002 arrives=1003 held=0 why=urgent",
+      "round 1002 a j at=1002 deadline=2004",
+      "now 1002",
+    ]
+    expect send("a", "call b j 0 0 urgent") == "refused too_many_calls"
+  })
+}
+
+test "a repeat with bad arguments gets the usage, and the longest period is allowed"
+    with scenarios {
+  with_server(() => {
+    bad = [
+      "",
+      "5",
+      "a j 0 1 9",
+      "a j 0 1 9 0",
+      "a j 0 1 9 urgent",
+      "a j 0 1 9 5 5",
+      "a=1 j 0 1 9 5",
+      "a j 0 1 9 100000000001",
+    ]
+    for arguments in bad {
+      expect send("a", "repeat {arguments}")
+        == "error usage: repeat APP JOB WORK_MS BYTES WAIT_MS|urgent PERIOD_MS"
+    }
+
+    expect send("a", "repeat a j 0 1 9 100000000000") == "accepted 1 deadline=9"
+  })
+}
+
+test "an advance past the end of the clock is refused as that, however many rounds it has"
+    with scenarios {
+  expect_dialog("""
+    > advance 1
+    now 1
+    > repeat a j 0 1 100 1
+    accepted 1 deadline=101
+    > advance 100000000000
+    refused past_end_of_clock
+    > advance 99999999999
+    refused too_many_rounds
+    > finish
+    reply 1 a j bytes=1 sent=1 arrives=2 held=0 why=burst
+    now 2
+    > advance 99999999998
+    now 100000000000
+    """)
+}

@@ -1,5 +1,5 @@
 // One simulated phone, which belongs to one connection. Nothing here waits or uses a port.
-part promises, proofs/promises
+part repeats, promises, proofs/promises
 
 import ./baseline { Baseline }
 import ./clock { Millis, end_of_clock }
@@ -25,6 +25,9 @@ pub type Refusal =
   | too_many_apps
   | past_end_of_clock
   | radio_in_use
+  | already_repeating
+  | too_many_repeats
+  | too_many_rounds
 
 pub type Phone {
   pub readonly now: Millis = 0,
@@ -34,6 +37,7 @@ pub type Phone {
   accepted_count: Int = 0,
   meter: Meter,
   baseline: Baseline,
+  repeats: List<Repeat> = [],  // oldest first
 
   // Every call, every reply and every use of the radio by the phone so far, for proofs alone.
   accepted: ProofOnly<List<Call>> = proof_only([]),
@@ -164,32 +168,23 @@ spec fn Phone.can_promise(self, request: Request) -> Bool {
     and @timetable.earliest_arrival(ready, @radio.air_time(request.size)) <= latest <= end_of_clock
 }
 
-// Moves the clock on, and returns the replies that have left by the new time.
-pub fn Phone.advance(edit self, elapsed: Millis) -> List<Reply> {
-  claim fails == (old @now + elapsed > end_of_clock)
-  claim if fails { identical(self, old self) }
-  claim if succeeds {
-    @now == old @now + elapsed and sends(old @timetable, result, @timetable)
-  }
+// Moves the clock on to `time`, and returns the replies that have left by then.
+fn Phone.wait_until(edit self, time: Millis) -> List<Reply> {
+  proved require @now <= time
+  claim @now == time and sends(old @timetable, result, @timetable)
+  claim every reply in result { reply.start <= @now }
+  claim @sent == old @sent + result and @accepted == old @accepted
+  claim holds_no_urgent_reply(old @timetable, result, @now + 1)
+  claim gives_true_reasons(old @timetable, result, old @last_used, @radio)
 
-  claim if succeeds {
-    every reply in result { reply.start <= @now }
-  }
-
-  claim if succeeds { @sent == old @sent + result and @accepted == old @accepted }
-  claim if succeeds { holds_no_urgent_reply(old @timetable, result, @now + 1) }
-  claim if succeeds {
-    gives_true_reasons(old @timetable, result, old @last_used, @radio)
-  }
-
-  time = on_clock(@now + elapsed)
   replies = @send_until(time)
   @timetable.wait_until(time)
   @now = time
   replies
 }
 
-// Moves the clock on until every reply has arrived, and returns those that hadn't left.
+// Ends the repeats, moves the clock on until every reply has arrived, and returns those that hadn't
+// left.
 pub fn Phone.finish(edit self) -> List<Reply> {
   claim sends(old @timetable, result, @timetable) and @timetable.calls.is_empty()
   claim @sent == old @sent + result and @accepted == old @accepted
@@ -199,6 +194,7 @@ pub fn Phone.finish(edit self) -> List<Reply> {
   // The clock stops as the last reply arrives.
   claim @now == last_arrival(result, old @timetable.free_at)
 
+  @repeats.clear()
   replies = @send_until(end_of_clock)
   @now = @timetable.free_at
   replies

@@ -9,6 +9,11 @@ fn Phone.call(edit self, app: Str, work_ms: Millis, size: ReplySize, wait: Wait)
   _ = @accept(request(app, work_ms, size, wait))
 }
 
+// Nothing repeats in these tests, so an advance has one leg.
+fn Phone.advance(edit self, elapsed: Millis) -> List<Reply> {
+  @advance_toward(@end_of_advance(elapsed)).replies
+}
+
 fn summary(replies: [Reply]) -> Text {
   replies.map(reply => "{reply.call.app} {reply.start} {reply.reason.name}").join(", ")
 }

@@ -34,6 +34,10 @@ data Session {
   report: Report,
 }
 
+fn Session.advance(edit self, edit phone: Phone, elapsed: Short) {
+  @receive(phone.advance_toward(phone.end_of_advance(elapsed)).replies)
+}
+
 fn Session.receive(edit self, replies: [Reply]) {
   @replies.extend(replies)
   for reply in replies {
@@ -60,9 +64,9 @@ fn play(steps: [Step], radio: Radio, ticks_by_one: Bool = false) -> Session {
         wait: :urgent,
       }
       :advance(elapsed) => {
-        session.receive(phone.advance(if ticks_by_one { 0 } else { elapsed }))
+        session.advance(edit phone, if ticks_by_one { 0 } else { elapsed })
         if ticks_by_one {
-          for _ in 0..elapsed { session.receive(phone.advance(1)) }
+          for _ in 0..elapsed { session.advance(edit phone, 1) }
         }
 
         continue

@@ -3,6 +3,7 @@ import net
 import tasks
 import server/listener
 import ./answer
+import ./clock { Millis }
 import ./command { BadLine, Command }
 import ./phone { Phone, Refusal, Reply }
 import ./radio
@@ -45,13 +46,13 @@ pub fn handle_connection(edit connection: listener.Connection) {
 fn run_command(edit connection: listener.Connection, edit session: Session, given: Command) {
   match given {
     :call(request) => connection.send(answer.accepted(session.phone.accept(request)))
-    :advance(elapsed) => {
-      replies = session.phone.advance(elapsed)
-      send_replies(edit connection, session, replies)
-    }
+    :repeat(request, period) =>
+      connection.send(answer.accepted(session.phone.repeat(request, period)))
+    :advance(elapsed) => advance(edit connection, edit session, elapsed)
     :finish => {
       replies = session.phone.finish()
       send_replies(edit connection, session, replies)
+      send_time(edit connection, session)
     }
     :report => connection.send(answer.report(session.phone.report()))
     :radio(model) => {
@@ -65,13 +66,29 @@ fn run_command(edit connection: listener.Connection, edit session: Session, give
   }
 }
 
-// The new time comes last, and tells the client that there are no more replies.
+// Each leg is sent before the next is worked out, so a long advance takes no more memory than a
+// short one.
+fn advance(edit connection: listener.Connection, edit session: Session, elapsed: Millis) {
+  end = session.phone.end_of_advance(elapsed)
+  loop {
+    leg = session.phone.advance_toward(end)
+    send_replies(edit connection, session, leg.replies)
+    if leg.rounds.is_empty() { break }
+    for round in leg.rounds { connection.send(answer.round(round, session.phone.now)) }
+  }
+
+  send_time(edit connection, session)
+}
+
 fn send_replies(edit connection: listener.Connection, session: Session, replies: [Reply]) {
   for reply in replies {
     connection.send(answer.reply_header(reply))
     if session.sends_bodies { send_body(edit connection, reply.call.size) }
   }
+}
 
+// The new time comes last, and tells the client that there are no more replies.
+fn send_time(edit connection: listener.Connection, session: Session) {
   connection.send("now {session.phone.now}\n")
 }
 
