@@ -28,6 +28,7 @@ fn explanation(refusal: Refusal) -> Text {
     :already_repeating => "already_repeating"
     :too_many_repeats => "too_many_repeats"
     :too_many_rounds => "too_many_rounds"
+    :not_repeating => "not_repeating"
   }
 }
 

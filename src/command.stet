@@ -9,6 +9,7 @@ const name_bytes = ascii_set_where(c => c.is_letter() or c.is_digit() or c is '_
 pub type Command =
   | call(Request)
   | repeat(Request, Period)
+  | stop(app: Text, job: Text)
   | advance(Millis)
   | finish
   | report
@@ -28,6 +29,7 @@ pub fn parse(line: [u8]) -> Command {
       parse_call(arguments) else fail BadLine.usage("call APP JOB WORK_MS BYTES WAIT_MS|urgent")
     "repeat" => parse_repeat(arguments)
       else fail BadLine.usage("repeat APP JOB WORK_MS BYTES WAIT_MS|urgent PERIOD_MS")
+    "stop" => parse_stop(arguments) else fail BadLine.usage("stop APP JOB")
     "advance" => parse_advance(arguments) else fail BadLine.usage("advance MS")
     "finish" => if arguments.is_empty() { :finish } else { fail BadLine.usage("finish") }
     "report" => if arguments.is_empty() { :report } else { fail BadLine.usage("report") }
@@ -55,6 +57,12 @@ fn parse_request(arguments: [Str]) -> Request? {
     size: try ReplySize.of(try size.parse_digits(10)),
     wait: if wait == "urgent" { Wait.urgent } else { :up_to(try parse_millis(wait)) },
   }
+}
+
+fn parse_stop(arguments: [Str]) -> Command? {
+  [app, job] = arguments else return none
+  if not is_name(app) or not is_name(job) { return none }
+  :stop(app, job)
 }
 
 fn parse_advance(arguments: [Str]) -> Command? {

@@ -470,3 +470,73 @@ test "an advance past the end of the clock is refused as that, however many roun
     now 100000000000
     """)
 }
+
+test "a refused repeat, stop or advance changes nothing" with scenarios {
+  expect_dialog("""
+    > repeat a j 500 8000 400 1000
+    refused too_soon shortest_wait=508
+    > radio 300000 1700 1000 10000 1000
+    ok
+    > stop a j
+    refused not_repeating
+    > repeat a j 0 1 100 0
+    error usage: repeat APP JOB WORK_MS BYTES WAIT_MS|urgent PERIOD_MS
+    > stop a
+    error usage: stop APP JOB
+    > repeat a j 0 1 100 1
+    accepted 1 deadline=100
+    > repeat a j 0 5 200 7
+    refused already_repeating
+    > advance 10001
+    refused too_many_rounds
+    > advance 1
+    reply 1 a j bytes=1 sent=0 arrives=1 held=0 why=burst
+    round 2 a j at=1 deadline=101
+    reply 2 a j bytes=1 sent=1 arrives=2 held=0 why=burst
+    now 1
+    """)
+}
+
+test "a repeat that's stopped and begun again is the newest" with scenarios {
+  expect_dialog("""
+    > repeat a j 50 1 100 10
+    accepted 1 deadline=100
+    > repeat a k 50 1 100 10
+    accepted 2 deadline=100
+    > call a j 50 1 100
+    accepted 3 deadline=100
+    > stop b j
+    refused not_repeating
+    > stop a j!
+    error usage: stop APP JOB
+    > stop a j
+    ok
+    > repeat a j 50 1 200 10
+    accepted 4 deadline=200
+    > advance 10
+    round 5 a k at=10 deadline=110
+    round 6 a j at=10 deadline=210
+    now 10
+    """)
+}
+
+test "only so many repeats can run, and an advance can start only so many rounds" with scenarios {
+  with_server(() => {
+    _ = send("a", "bodies off")
+    for i in 1..=100 {
+      expect send("a", "repeat a j{i} 0 1 1000 60000") == "accepted {i} deadline=1000"
+    }
+
+    expect send("a", "repeat a j1 0 1 1000 60000") == "refused already_repeating"
+    expect send("a", "repeat a j101 0 1 1000 60000") == "refused too_many_repeats"
+    expect send("a", "repeat a j101 9 1 1 60000") == "refused too_many_repeats"
+    expect send("a", "stop a j7") == "ok"
+    expect send("a", "repeat a j101 0 1 1000 60000") == "accepted 101 deadline=1000"
+    expect send("a", "advance 6060000") == "refused too_many_rounds"
+
+    answer = send("a", "advance 6059999")
+    rounds = answer.lines().filter(line => line.starts_with("round "))
+    expect rounds.size == 10_000 and answer.ends_with("now 6059999")
+    expect rounds.last() == "round 10101 a j101 at=6000000 deadline=6001000"
+  })
+}

@@ -28,6 +28,7 @@ pub type Refusal =
   | already_repeating
   | too_many_repeats
   | too_many_rounds
+  | not_repeating
 
 pub type Phone {
   pub readonly now: Millis = 0,

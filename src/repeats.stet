@@ -26,6 +26,13 @@ pub fn Phone.repeat(edit self, request: Request, period: Period) -> Call {
   call
 }
 
+// Ends a repeat. Its rounds that were accepted are still answered.
+pub fn Phone.stop(edit self, app: Str, job: Str) {
+  position = @repeats.find_where(each => each.is_named(app, job)) else fail Refusal.not_repeating
+  _ = @repeats.remove(position)
+  @use_radio(app)
+}
+
 fn Repeat.is_named(self, app: Str, job: Str) -> Bool { @request.app == app and @request.job == job }
 
 // Returns the time that an advance will end at, unless it's refused.

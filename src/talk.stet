@@ -48,6 +48,10 @@ fn run_command(edit connection: listener.Connection, edit session: Session, give
     :call(request) => connection.send(answer.accepted(session.phone.accept(request)))
     :repeat(request, period) =>
       connection.send(answer.accepted(session.phone.repeat(request, period)))
+    :stop(app, job) => {
+      session.phone.stop(app, job)
+      connection.send("ok\n")
+    }
     :advance(elapsed) => advance(edit connection, edit session, elapsed)
     :finish => {
       replies = session.phone.finish()
