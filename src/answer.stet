@@ -1,7 +1,7 @@
 // Formats the lines that the server sends.
 import ./clock { Millis }
 import ./meter { Bill }
-import ./phone { Refusal, Reply, Report, Round }
+import ./phone { Refusal, Reply, Report, Round, Tally }
 import ./timetable { Call }
 
 type Millijoules = Decimal(3)
@@ -38,12 +38,18 @@ pub fn reply_header(reply: Reply) -> Text {
   "reply {call.id} {call.app} {call.job} bytes={call.size} {times} why={reply.reason.name}\n"
 }
 
-// A line for each app, in order of their first calls, then one for each radio, then the total.
+// A line for each app, in order of their first calls, and another for each that has had a
+// repeat. Then one for each radio, and the total.
 pub fn report(bills: Report) -> Text {
   var text = ""
   for app, share in bills.timed.shares {
     immediate = bills.immediate.shares.get(app) else panic("both bills have every app")
     text.add("app {app} {comparison(share, immediate)}\n")
+  }
+
+  for app, _ in bills.timed.shares {
+    Tally { accepted: count, skipped, longest_held } = bills.tallies.get(app) else continue
+    text.add("rounds {app} accepted={count} skipped={skipped} longest_held={longest_held}\n")
   }
 
   text.add("radio timed {radio_time(bills.timed)}\n")

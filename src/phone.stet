@@ -38,7 +38,8 @@ pub type Phone {
   accepted_count: Int = 0,
   meter: Meter,
   baseline: Baseline,
-  repeats: List<Repeat> = [],  // oldest first
+  repeats: List<Repeat> = [],         // oldest first
+  tallies: Map<Text, Tally> = Map(),  // for each app that has ever had a repeat
 
   // Every call, every reply and every use of the radio by the phone so far, for proofs alone.
   accepted: ProofOnly<List<Call>> = proof_only([]),
@@ -93,7 +94,7 @@ pub fn Phone.set_radio(edit self, radio: Radio) {
 }
 
 // Accepts a call, and returns it with the deadline that the server promises.
-pub fn Phone.accept(edit self, request: Request) -> Call {
+pub fn Phone.accept(edit self, request: Request, is_round: Bool = false) -> Call {
   claim succeeds == (old self).can_promise(request)
   claim if fails { identical(self, old self) }
   claim if fails :too_soon(shortest_wait) { @names_shortest_wait(request, shortest_wait) }
@@ -102,13 +103,13 @@ pub fn Phone.accept(edit self, request: Request) -> Call {
     @phone_uses == old @phone_uses + [history.phone_use(request.app, @now)]
   }
 
-  call = @book(request)
+  call = @book(request, is_round)
   @use_radio(call.app)
   call
 }
 
 // Does all that accepting a call takes, except to use the radio.
-fn Phone.book(edit self, request: Request) -> Call {
+fn Phone.book(edit self, request: Request, is_round: Bool) -> Call {
   claim succeeds == (old self).can_promise(request)
   claim if fails { identical(self, old self) }
   claim if fails :too_soon(shortest_wait) { @names_shortest_wait(request, shortest_wait) }
@@ -135,6 +136,7 @@ fn Phone.book(edit self, request: Request) -> Call {
     ready,
     deadline,
     is_urgent: request.wait is :urgent,
+    is_round,
   }
 
   if not @timetable.book(call) { fail Refusal.too_soon(earliest - @now) }
@@ -142,6 +144,7 @@ fn Phone.book(edit self, request: Request) -> Call {
   @accepted_count = call.id
   @accepted = proof_only(@accepted + [call])
   @baseline.add(call)
+  if is_round { @tallies.get_or_insert(call.app, Tally {}).accepted += 1 }
   call
 }
 
@@ -201,7 +204,7 @@ pub fn Phone.finish(edit self) -> List<Reply> {
   replies
 }
 
-pub data Report { timed: Bill, immediate: Bill }
+pub data Report { timed: Bill, immediate: Bill, tallies: Map<Text, Tally> }
 
 // Both bills run on until every accepted call is answered and the radio is asleep. If they stopped
 // at the present, a reply that's being held would look as if it were free.
@@ -216,8 +219,14 @@ pub fn Phone.report(self) -> Report {
   claim leaves_nothing_out(result.immediate, @accepted)
 
   finished = @finished()
-  report = Report { timed: finished.meter.final_bill(), immediate: (copy @baseline).final_bill() }
-  proof nothing_is_left_out_as_sent(report.timed, @phone_uses, @accepted, finished.sent)
+  spec sent = finished.sent
+  report = Report {
+    timed: finished.meter.final_bill(),
+    immediate: (copy @baseline).final_bill(),
+    tallies: finished.tallies,
+  }
+
+  proof nothing_is_left_out_as_sent(report.timed, @phone_uses, @accepted, sent)
   proof nothing_is_left_out_at_once(report.immediate, @phone_uses, @accepted)
   report
 }
@@ -262,6 +271,11 @@ fn Phone.send_until(edit self, time: Millis) -> List<Reply> {
     @now = next.start
     @last_used = @timetable.free_at
     @meter.record(call.app, next.start, call.air_ms)
+    if call.is_round {
+      edit tally = @tallies[call.app]
+      tally.longest_held = max(tally.longest_held, next.start - call.ready)
+    }
+
     reply = Reply { call, start: next.start, reason: next.reason }
     proof departs(old @timetable, replies, waiting, next, reply, @timetable)
     proof gives_its_reason(old @timetable, replies, waiting, next, reply, old @last_used, @radio)

@@ -11,6 +11,9 @@ data Repeat { request: Request, period: Period, due: Int }
 
 pub type Round = accepted(Call) | skipped(request: Request, reason: Refusal)
 
+// How an app's rounds have fared. `longest_held` covers the replies that have left.
+pub data Tally { accepted: Int = 0, skipped: Int = 0, longest_held: Int = 0 }
+
 // A part of an advance: the replies that left, and then the rounds that started as it ended.
 pub data Leg { replies: List<Reply>, rounds: List<Round> }
 
@@ -21,7 +24,7 @@ pub fn Phone.repeat(edit self, request: Request, period: Period) -> Call {
   }
 
   if @repeats.size >= max_repeats { fail Refusal.too_many_repeats }
-  call = @accept(request)
+  call = @accept(request, is_round: true)
   @repeats.push(Repeat { request, period, due: @now + period })
   call
 }
@@ -73,6 +76,10 @@ pub fn Phone.advance_toward(edit self, end: Millis) -> Leg {
 }
 
 fn Phone.start_round(edit self, request: Request) -> Round {
-  call = @book(request) catch reason { return :skipped(request, reason) }
+  call = @book(request, is_round: true) catch reason {
+    @tallies[request.app].skipped += 1
+    return :skipped(request, reason)
+  }
+
   :accepted(call)
 }

@@ -18,6 +18,7 @@ pub data Call {
   ready: Millis,     // when its job finishes
   deadline: Millis,  // when the whole reply has to have arrived
   is_urgent: Bool,
+  is_round: Bool = false,  // whether it's a round of a repeat, the first or a later one
 }
 
 // Whether the replies can leave at these times: each after its job, in time, and after the last.
