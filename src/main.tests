@@ -1,7 +1,7 @@
 // These tests run the real main on a simulated network, and check what a client sees.
 import tasks
 import server/scenarios { checkpoint, send_sigterm, write_bytes, write_bytes_until }
-import ./server_model { Exchange, Script }
+import ./server_model { Exchange, PollingScript, Script }
 
 fn with_server(scenario: fn()) {
   scenarios.run(main, settings: ["--listen", "127.0.0.1:8090"], scenario)
@@ -250,7 +250,17 @@ fn send_in_pieces(connection: Str, text: Str, piece_size: PieceSize) -> Text {
 test "generated sessions at the same time each get the answers that they'd get alone" (
   clients: [(Script, PieceSize); 3],
 ) with scenarios {
-  sessions = clients.map(((script, _)) => script.exchanges())
+  expect_same_answers_together(clients.map(((script, size)) => (script.exchanges(), size)))
+}
+
+test "phones with repeats at the same time each get the answers that they'd get alone" (
+  clients: [(PollingScript, PieceSize); 3],
+) with scenarios {
+  expect_same_answers_together(clients.map(((script, size)) => (script.exchanges(), size)))
+}
+
+fn expect_same_answers_together(clients: [(List<Exchange>, PieceSize)]) {
+  sessions = clients.map(client => client.0)
   with_server(() => {
     received = simulate(only: [], () => tasks.map_index(clients.size, i => {
       lines = sessions[i].map(each => "{each.line}\n").join("")
@@ -662,5 +672,63 @@ test "the rounds lines are in the order of the apps, and leave out plain calls" 
       "rounds a accepted=1 skipped=0 longest_held=0",
       "radio timed wakeups=2 active_ms=4 idle_ms=20003",
     ]
+  })
+}
+
+test "every line of a generated session with repeats gets the model's answer" (
+  script: PollingScript,
+) with scenarios {
+  with_server(() => {
+    for Exchange { line, answer } in script.exchanges() { expect send("a", line) == answer }
+  })
+}
+
+// Returns the answers, apart from the `now` lines.
+fn answers_but_now(connection: Str, lines: [Text]) -> List<Text> {
+  send(connection, lines.join("\n"))
+    .lines()
+    .filter_map(line => if line.starts_with("now ") { none } else { Text(line) })
+}
+
+fn in_steps(elapsed: Int, step: Int) -> List<Text> {
+  List.filled(elapsed / step, Text("advance {step}")) + ["advance {elapsed % step}"]
+}
+
+type StepSize = Int where 1 <= it <= 9
+
+test "splitting an advance among rounds changes nothing but the now lines" (
+  script: PollingScript,
+  step: StepSize,
+) with scenarios {
+  exchanges = script.exchanges()
+  var split = exchanges[..2].map(each => each.line)  // The first advance may take years.
+  for Exchange { line, answer } in exchanges[2..] {
+    if line.strip_prefix("advance ")?.to_int() is some(elapsed) and answer.contains("now ") {
+      split.append(in_steps(elapsed, step))
+    } else {
+      split.push(line)
+    }
+  }
+
+  with_server(() => {
+    expect answers_but_now("split", split)
+      == answers_but_now("whole", exchanges.map(each => each.line))
+  })
+}
+
+test "a day of seven polling apps saves most of its energy, however it's split" with scenarios {
+  var setup: List<Text> = ["bodies off"]
+  for i in 1..=7 {
+    period = 240_000 + i * 37_001
+    setup.push("repeat app{i} poll {i * 100} {i * 3000} {period} {period}")
+  }
+
+  with_server(() => {
+    whole = answers_but_now("whole", setup + ["advance 86400000", "report"])
+    expect answers_but_now("split", setup + in_steps(86_400_000, 59_999) + ["report"]) == whole
+
+    // The total has the energy as timed, then at once, then saved.
+    energies = whole[whole.size - 1].words().filter_map(word => word.cut('=').1?.to_float())
+    expect energies[2] > energies[1] / 2
   })
 }

@@ -8,17 +8,26 @@ pub const last_time = 100_000_000_000
 pub data Job {
   id: Int,
   app: Text,
+  name: Text,
   size: Int,
   called: Int,
   ready: Int,
   air_ms: Int,
   due: Int,
   is_urgent: Bool,
+  is_round: Bool,
 }
+
+// What a call or a repeat asks for. An urgent one has no `wait`.
+pub data Ask { app: Text, name: Text, work_ms: Int, size: Int, wait: Int? }
+
+pub data Repeating { ask: Ask, began: Int, period: Int }
 
 pub data Sent { job: Job, start: Int, why: Text }
 
-pub type Outcome = accepted(Job) | too_soon(shortest_wait: Int) | too_late
+pub type Outcome = accepted(Job) | refused(reason: Text)
+
+pub type Event = reply(Sent) | round(ask: Ask, time: Int, outcome: Outcome)
 
 pub data PhoneModel {
   radio: Radio,
@@ -27,6 +36,10 @@ pub data PhoneModel {
   waiting: List<Job> = [],  // in the order of their bookings
   sent: List<Sent> = [],
   radio_uses: List<Use> = [],
+  all_at_once: List<Use> = [],  // the uses as they'd be if each reply went as its job finished
+  phone_used_at: Int = 0,
+  repeats: List<Repeating> = [],
+  events: List<Event> = [],
 }
 
 // Returns when the last of these replies would arrive if they left in order, and none before
@@ -55,27 +68,57 @@ fn PhoneModel.arrival_from(self, job: Job, place: Int) -> Int? {
   if are_in_time(@waiting[place..], arrival) { arrival } else { none }
 }
 
-// An urgent call has no `wait`.
-pub fn PhoneModel.call(edit self, app: Str, work_ms: Int, size: Int, wait: Int?) -> Outcome {
+fn PhoneModel.send_from_phone(edit self, app: Str) {
+  @phone_used_at = @now
+  @radio_uses.push(radio_model.call_at(app, @now))
+  @all_at_once.push(radio_model.call_at(app, @now))
+}
+
+pub fn PhoneModel.call(edit self, ask: Ask) -> Outcome { @start(ask, :call) }
+
+pub fn PhoneModel.repeat(edit self, ask: Ask, period: Int) -> Outcome {
+  if @is_repeating(ask.app, ask.name) { return :refused("already_repeating") }
+  outcome = @start(ask, :first_round)
+  if outcome is :accepted(_) { @repeats.push(Repeating { ask, began: @now, period }) }
+  outcome
+}
+
+pub fn PhoneModel.stop(edit self, app: Str, name: Str) -> Bool {
+  if not @is_repeating(app, name) { return false }
+  @repeats.retain(each => each.ask.app != app or each.ask.name != name)
+  @send_from_phone(app)
+  true
+}
+
+fn PhoneModel.is_repeating(self, app: Str, name: Str) -> Bool {
+  @repeats.any(each => each.ask.app == app and each.ask.name == name)
+}
+
+type Kind = call | first_round | later_round
+
+fn PhoneModel.start(edit self, ask: Ask, kind: Kind) -> Outcome {
+  Ask { app, name, work_ms, size, wait } = ask
   var air_ms = 1
   while air_ms * @radio.bytes_per_ms < size { air_ms += 1 }
 
   var job = Job {
     id: @accepted.size + 1,
     app,
+    name,
     size,
     called: @now,
     ready: @now + work_ms,
     air_ms,
     due: @now + (wait else 0),
     is_urgent: wait is none,
+    is_round: kind is not :call,
   }
 
   arrivals = List.filled_by(@waiting.size + 1, place => @arrival_from(job, place))
   earliest = arrivals.filter_map(arrival => arrival).min() else panic("the last place always fits")
   if job.is_urgent { job.due = earliest }
-  if max(job.due, earliest) > last_time { return :too_late }
-  if job.due < earliest { return :too_soon(earliest - @now) }
+  if max(job.due, earliest) > last_time { return :refused("past_end_of_clock") }
+  if job.due < earliest { return :refused("too_soon shortest_wait={earliest - @now}") }
 
   places = List
     .filled_by(arrivals.size, place => place)
@@ -83,23 +126,32 @@ pub fn PhoneModel.call(edit self, app: Str, work_ms: Int, size: Int, wait: Int?)
   place = places.last_where(each => each > 0 and @waiting[each - 1].due <= job.due) else places[0]
   @waiting.insert(place, job)
   @accepted.push(job)
-  @radio_uses.push(radio_model.call_at(app, @now))
+  if kind is not :later_round { @send_from_phone(app) }
+  @all_at_once.push(radio_model.reply_at(app, job.ready, air_ms))
   :accepted(job)
 }
 
-pub fn PhoneModel.advance(edit self, elapsed: Int) -> List<Sent> {
-  already_sent = @sent.size
+pub fn PhoneModel.advance(edit self, elapsed: Int) -> List<Event> {
+  already_shown = @events.size
   end = @now + elapsed
   @use_link()
   while @now < end {
-    @now = if @waiting.is_empty() { end } else { @now + 1 }
+    @now = if @waiting.is_empty() and @repeats.is_empty() { end } else { @now + 1 }
+    @use_link()
+    for Repeating { ask, began, period } in copy @repeats {
+      if (@now - began) % period != 0 { continue }
+      outcome = @start(ask, :later_round)
+      @events.push(:round(ask, @now, outcome))
+    }
+
     @use_link()
   }
 
-  copy @sent[already_sent..]
+  copy @events[already_shown..]
 }
 
-pub fn PhoneModel.finish(edit self) -> List<Sent> {
+pub fn PhoneModel.finish(edit self) -> List<Event> {
+  @repeats.clear()
   var replies = @advance(0)
   while not @waiting.is_empty() or @now < @last_arrival() { replies.append(@advance(1)) }
   replies
@@ -110,6 +162,7 @@ fn PhoneModel.use_link(edit self) {
   (place, why) = @choose() else return
   job = @waiting.remove(place)
   @sent.push(Sent { job, start: @now, why })
+  @events.push(:reply(Sent { job, start: @now, why }))
   @radio_uses.push(radio_model.reply_at(job.app, @now, job.air_ms))
 }
 
@@ -119,7 +172,7 @@ fn PhoneModel.choose(self) -> (Int, Text)? {
     if job.is_urgent and @can_leave(place) { return (place, "urgent") }
   }
 
-  last_used = max(@last_arrival(), @accepted.last()?.called else 0)
+  last_used = max(@last_arrival(), @phone_used_at)
   sleeps_at = last_used + @radio.tail_ms
   for place, job in @waiting {
     if not @can_leave(place) or @now > sleeps_at { continue }

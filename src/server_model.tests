@@ -1,6 +1,6 @@
 // What a client should read for each line that it sends, written from README.md. It puts the plain
 // phone and the plain radio together, and shares no code with the parser or the printer.
-import ./phone_model { PhoneModel, Sent }
+import ./phone_model { Ask, Event, Outcome, PhoneModel, Sent }
 import ./radio { Radio }
 import ./radio_model { BillModel }
 
@@ -27,6 +27,17 @@ pub type StartTime = Int where 0 <= it <= phone_model.last_time
 // A client describes its radio, moves its clock to `start`, and then takes its turns.
 pub data Script { radio: SmallRadio, start: StartTime, turns: Turns }
 
+// A session with repeats is shorter, since one can start a round in every millisecond. It can't
+// reach the limits on calls, repeats or rounds.
+pub type Poll = sync | feed
+pub type Period = Int where 1 <= it <= 25
+pub type Brief = Int where 0 <= it <= 25
+pub type Change = repeat(Call, Poll, Period) | stop(App, Poll) | call(Call)
+pub type Changes = List<Change> where it.size <= 4
+pub data PollingTurn { changes: Changes, other: Other?, elapsed: Brief }
+pub type PollingTurns = List<PollingTurn> where it.size <= 6
+pub data PollingScript { radio: SmallRadio, start: StartTime, turns: PollingTurns }
+
 // Neither has its last newline.
 pub data Exchange { line: Text, answer: Text }
 
@@ -46,11 +57,42 @@ pub fn Script.exchanges(self) -> List<Exchange> {
   exchanges
 }
 
+pub fn PollingScript.exchanges(self) -> List<Exchange> {
+  var server = ServerModel { phone: PhoneModel { radio: radio.lte } }
+  var exchanges: List<Exchange> = [server.set_radio(@radio), server.advance(@start)]
+  for turn in @turns {
+    for change in turn.changes { exchanges.push(server.change(change)) }
+    exchanges.push(server.advance(turn.elapsed))
+    if turn.other is some(other) { exchanges.push(server.other(other)) }
+  }
+
+  exchanges.push(server.other(:report))
+  exchanges.push(server.other(:finish))
+  exchanges
+}
+
+fn ServerModel.change(edit self, change: Change) -> Exchange {
+  match change {
+    :call(call) => @call(call)
+    :repeat(call, poll, period) => {
+      ask = call.ask(poll.name)
+      Exchange {
+        line: "repeat {arguments(ask)} {period}",
+        answer: verdict(@phone.repeat(ask, period)),
+      }
+    }
+    :stop(app, poll) => {
+      answer = if @phone.stop(app.name, poll.name) { "ok" } else { "refused not_repeating" }
+      Exchange { line: "stop {app.name} {poll.name}", answer }
+    }
+  }
+}
+
 fn ServerModel.other(edit self, other: Other) -> Exchange {
   match other {
     :finish => {
-      replies = @phone.finish()
-      Exchange { line: "finish", answer: @reply_lines(replies) }
+      events = @phone.finish()
+      Exchange { line: "finish", answer: @event_lines(events) }
     }
     :report => Exchange { line: "report", answer: @report() }
     :radio(small) => @set_radio(small)
@@ -63,15 +105,24 @@ fn ServerModel.other(edit self, other: Other) -> Exchange {
 }
 
 fn ServerModel.call(edit self, call: Call) -> Exchange {
-  Call { app, work, size, wait } = call
-  wait_word = if wait is some(ms) { "{ms}" } else { "urgent" }
-  answer = match @phone.call(app.name, work, size, wait) {
-    :accepted(job) => "accepted {job.id} deadline={job.due}"
-    :too_soon(shortest_wait) => "refused too_soon shortest_wait={shortest_wait}"
-    :too_late => "refused past_end_of_clock"
-  }
+  ask = call.ask("job{call.work}")
+  Exchange { line: "call {arguments(ask)}", answer: verdict(@phone.call(ask)) }
+}
 
-  Exchange { line: "call {app.name} job{work} {work} {size} {wait_word}", answer }
+fn Call.ask(self, name: Str) -> Ask {
+  Ask { app: @app.name, name, work_ms: @work, size: @size, wait: @wait }
+}
+
+fn arguments(ask: Ask) -> Text {
+  wait_word = if ask.wait is some(ms) { "{ms}" } else { "urgent" }
+  "{ask.app} {ask.name} {ask.work_ms} {ask.size} {wait_word}"
+}
+
+fn verdict(outcome: Outcome) -> Text {
+  match outcome {
+    :accepted(job) => "accepted {job.id} deadline={job.due}"
+    :refused(reason) => "refused {reason}"
+  }
 }
 
 fn ServerModel.advance(edit self, elapsed: Int) -> Exchange {
@@ -80,8 +131,8 @@ fn ServerModel.advance(edit self, elapsed: Int) -> Exchange {
     return Exchange { line, answer: "refused past_end_of_clock" }
   }
 
-  replies = @phone.advance(elapsed)
-  Exchange { line, answer: @reply_lines(replies) }
+  events = @phone.advance(elapsed)
+  Exchange { line, answer: @event_lines(events) }
 }
 
 fn ServerModel.set_radio(edit self, small: SmallRadio) -> Exchange {
@@ -93,12 +144,20 @@ fn ServerModel.set_radio(edit self, small: SmallRadio) -> Exchange {
   Exchange { line, answer: "ok" }
 }
 
-fn ServerModel.reply_lines(self, replies: [Sent]) -> Text {
+fn ServerModel.event_lines(self, events: [Event]) -> Text {
   var text = ""
-  for Sent { job, start, why } in replies {
-    text.add("reply {job.id} {job.app} job{job.ready - job.called} bytes={job.size} ")
-    text.add("sent={start} arrives={start + job.air_ms} held={start - job.ready} why={why}\n")
-    if @has_bodies { text.add("{".".repeat(job.size)}\n") }
+  for event in events {
+    match event {
+      :reply(Sent { job, start, why }) => {
+        text.add("reply {job.id} {job.app} {job.name} bytes={job.size} ")
+        text.add("sent={start} arrives={start + job.air_ms} held={start - job.ready} why={why}\n")
+        if @has_bodies { text.add("{".".repeat(job.size)}\n") }
+      }
+      :round(ask, time, :accepted(job)) =>
+        text.add("round {job.id} {ask.app} {ask.name} at={time} deadline={job.due}\n")
+      :round(ask, time, :refused(reason)) =>
+        text.add("skipped {ask.app} {ask.name} at={time} {reason}\n")
+    }
   }
 
   "{text}now {@phone.now}"
@@ -107,16 +166,22 @@ fn ServerModel.reply_lines(self, replies: [Sent]) -> Text {
 fn ServerModel.report(self) -> Text {
   var finished = copy @phone
   _ = finished.finish()
-  at_once = radio_model.in_turn(finished.accepted.flat_map(job => {
-    [radio_model.call_at(job.app, job.called), radio_model.reply_at(job.app, job.ready, job.air_ms)]
-  }))
-
+  at_once = radio_model.in_turn(finished.all_at_once)
   timed = radio_model.bill_for(finished.radio_uses, finished.radio)
   immediate = radio_model.bill_for(at_once, finished.radio)
 
   var text = ""
-  for app in Set.of(finished.accepted.map(job => job.app)) {
+  apps = Set.of(finished.accepted.map(job => job.app))
+  for app in apps {
     text.add("app {app} {energies(timed.shares[app], immediate.shares[app])}\n")
+  }
+
+  for app in apps {
+    rounds = finished.sent.filter(sent => sent.job.is_round and sent.job.app == app)
+    held = rounds.map(sent => sent.start - sent.job.ready).max() else continue
+    skipped =
+      finished.events.count(event => event is :round(ask, _, :refused(_)) and ask.app == app)
+    text.add("rounds {app} accepted={rounds.size} skipped={skipped} longest_held={held}\n")
   }
 
   text.add("radio timed {counts(timed)}\nradio immediate {counts(immediate)}\n")

@@ -2,7 +2,7 @@
 // the plain models of the phone and its radio.
 import ./meter { Bill }
 import ./phone { Phone, Reply, Report, Request }
-import ./phone_model { PhoneModel }
+import ./phone_model { Ask, PhoneModel }
 import ./radio { Radio }
 import ./radio_model { BillModel, Use, call_at, reply_at }
 import ./timetable { Call }
@@ -135,8 +135,10 @@ fn modeled_departures(steps: [Step], radio: Radio) -> List<(Int, Int, Text)> {
   var model = PhoneModel { radio }
   for step in steps {
     match step {
-      :call(app, work_ms, size, wait) => _ = model.call(app.name, work_ms, size, wait)
-      :urgent(app, work_ms, size) => _ = model.call(app.name, work_ms, size, none)
+      :call(app, work_ms, size, wait) =>
+        _ = model.call(Ask { app: app.name, name: "job", work_ms, size, wait })
+      :urgent(app, work_ms, size) =>
+        _ = model.call(Ask { app: app.name, name: "job", work_ms, size, wait: none })
       :advance(elapsed) => _ = model.advance(elapsed)
       :finish => _ = model.finish()
     }
