@@ -14,6 +14,7 @@ fn main() {
 
   check_many_clients(port)
   check_fullest_phone(port)
+  check_longest_advance(port)
   check_largest_reply(port)
 
   // On Windows, :term is a kill.
@@ -72,6 +73,41 @@ fn check_fullest_phone(port: net.Port) {
     if shares.sum(line => microjoules(line, field)) != microjoules(total, field) {
       panic("{field} doesn't add up")
     }
+  }
+}
+
+// The most rounds from the most repeats, each at a moment of its own, on a phone that's nearly
+// full. Every app has had a repeat, and has the longest name.
+fn check_longest_advance(port: net.Port) {
+  client = net.connect("127.0.0.1", port)
+  client.add("bodies off\n".bytes)
+  for i in 1..=1000 {
+    name = i.zero_pad(32)
+    client.add("repeat {name} {name} 0 1 urgent 5\nfinish\n".bytes)
+    _ = receive(client, "now {i}\n")
+  }
+
+  for i in 1..=899 {
+    name = i.zero_pad(32)
+    client.add("call {name} {name} 90000000 1 99000000\n".bytes)
+    _ = receive(client, "accepted {1000 + i} deadline=99001000\n")
+  }
+
+  for i in 1..=100 {
+    name = i.zero_pad(32)
+    client.add("repeat {name} {name} 0 1 1000 200\nadvance 1\n".bytes)
+    _ = receive(client, "now {1000 + i}\n")
+  }
+
+  client.add("advance 20100\nadvance 20099\nreport\nadvance 0\n".bytes)
+  lines = receive(client, "saved_mj=0.000\nnow 21199\n").lines()
+  if lines[0] != "refused too_many_rounds" { panic("too many rounds were started") }
+  for kind in ["round ", "reply "] {
+    if lines.count(line => line.starts_with(kind)) != 10_000 { panic("a {kind}line is missing") }
+  }
+
+  if lines.count(line => line.starts_with("rounds ")) != 1000 {
+    panic("an app's rounds are missing")
   }
 }
 
