@@ -1,5 +1,5 @@
 // One simulated phone, which belongs to one connection. Nothing here waits or uses a port.
-part repeats, promises, proofs/promises
+part repeats, promises, proofs/promises, proofs/repeats
 
 import ./baseline { Baseline }
 import ./clock { Millis, end_of_clock }
@@ -34,7 +34,7 @@ pub type Phone {
   pub readonly now: Millis = 0,
   radio: Radio,
   timetable: Timetable = Timetable.new(),
-  last_used: Millis = 0,  // when the radio last carried a call, or finished a reply
+  last_used: Millis = 0,  // when the radio last carried a call or a stop, or finished a reply
   accepted_count: Int = 0,
   meter: Meter,
   baseline: Baseline,
@@ -72,8 +72,16 @@ pub type Phone {
   // No call is still waiting at its deadline.
   claim every call in @timetable.calls { @now < call.deadline }
 
+  // The clock never reaches a round without starting it.
+  claim every each in @repeats { @now < each.due }
+
+  // Each repeat has a name of its own, and its app has had a call accepted.
+  claim @repeats.size <= max_repeats and have_own_names(@repeats)
+  claim every each in @repeats { has_app(@accepted, each.request.app) }
+
 pub fn Phone.new(radio: Radio) -> Phone {
   claim result.radio == radio and result.now == 0 and result.accepted.is_empty()
+  claim result.repeats.is_empty() and result.phone_uses.is_empty()
 
   Phone { radio, meter: Meter.new(radio), baseline: Baseline.new(radio) }
 }
@@ -103,6 +111,8 @@ pub fn Phone.accept(edit self, request: Request, is_round: Bool = false) -> Call
     @phone_uses == old @phone_uses + [history.phone_use(request.app, @now)]
   }
 
+  claim @repeats == old @repeats
+
   call = @book(request, is_round)
   @use_radio(call.app)
   call
@@ -115,6 +125,7 @@ fn Phone.book(edit self, request: Request, is_round: Bool) -> Call {
   claim if fails :too_soon(shortest_wait) { @names_shortest_wait(request, shortest_wait) }
   claim if succeeds { @has_booked(old self, request, result) }
   claim @phone_uses == old @phone_uses and @last_used == old @last_used
+  claim @timetable.free_at == old @timetable.free_at
 
   if @timetable.calls.size >= max_waiting_calls { fail Refusal.too_many_calls }
   if not @has_room_for_app(request.app) { fail Refusal.too_many_apps }
@@ -174,12 +185,13 @@ spec fn Phone.can_promise(self, request: Request) -> Bool {
 
 // Moves the clock on to `time`, and returns the replies that have left by then.
 fn Phone.wait_until(edit self, time: Millis) -> List<Reply> {
-  proved require @now <= time
+  proved require @now <= time and every each in @repeats { time < each.due }
   claim @now == time and sends(old @timetable, result, @timetable)
   claim every reply in result { reply.start <= @now }
   claim @sent == old @sent + result and @accepted == old @accepted
   claim holds_no_urgent_reply(old @timetable, result, @now + 1)
   claim gives_true_reasons(old @timetable, result, old @last_used, @radio)
+  claim @timetable.free_at == max(@now, last_arrival(result, old @timetable.free_at))
 
   replies = @send_until(time)
   @timetable.wait_until(time)
@@ -194,6 +206,7 @@ pub fn Phone.finish(edit self) -> List<Reply> {
   claim @sent == old @sent + result and @accepted == old @accepted
   claim holds_no_urgent_reply(old @timetable, result, @now + 1)
   claim gives_true_reasons(old @timetable, result, old @last_used, @radio)
+  claim @repeats.is_empty() and @phone_uses == old @phone_uses
 
   // The clock stops as the last reply arrives.
   claim @now == last_arrival(result, old @timetable.free_at)
@@ -241,6 +254,7 @@ fn Phone.finished(self) -> Phone {
 }
 
 fn Phone.send_until(edit self, time: Millis) -> List<Reply> {
+  proved require every each in @repeats { time < each.due }
   claim sends(old @timetable, result, @timetable) and old @now <= @now <= max(old @now, time)
   claim @timetable.calls.is_empty() or time < @timetable.starts[0]
   claim every reply in result { reply.start <= time }

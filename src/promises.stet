@@ -40,11 +40,13 @@ spec fn has_app(calls: [Call], app: Str) -> Bool { calls.any(call => call.app ==
 // Each call is either answered once or still waiting. The replies are on time, and never overlap.
 spec fn sends(before: Timetable, replies: [Reply], after: Timetable) -> Bool {
   is_permutation(before.calls, replies.map(reply => reply.call) + after.calls)
-    and before.free_at <= after.free_at
+    and take_turns(replies, before.free_at, after.free_at)
+}
+
+spec fn take_turns(replies: [Reply], from: Int, to: Int) -> Bool {
+  from <= to
     and every reply in replies {
-      reply.is_on_time()
-        and before.free_at <= reply.start
-        and reply.start + reply.call.air_ms <= after.free_at
+      reply.is_on_time() and from <= reply.start and reply.start + reply.call.air_ms <= to
     }
     and every i in 1..replies.size {
       replies[i - 1].start + replies[i - 1].call.air_ms <= replies[i].start
@@ -141,4 +143,49 @@ spec fn counts_as_sent(bill: Bill, phone_uses: [Use], replies: [Reply]) -> Bool 
 spec fn leaves_nothing_out(bill: Bill, calls: [Call]) -> Bool {
   bill.active_ms == calls.sum(call => call.air_ms)
     and every app: Text { bill.shares.has(app) == calls.any(call => call.app == app) }
+}
+
+spec fn is_repeating(repeats: [Repeat], app: Str, job: Str) -> Bool {
+  any each in repeats { each.request.app == app and each.request.job == job }
+}
+
+spec fn have_own_names(repeats: [Repeat]) -> Bool {
+  every i in 0..repeats.size {
+    every j in 0..i {
+      repeats[i].request.app != repeats[j].request.app
+        or repeats[i].request.job != repeats[j].request.job
+    }
+  }
+}
+
+spec fn due_at(repeats: [Repeat], time: Int) -> [Request] {
+  repeats.filter(each => each.due == time).map(each => each.request)
+}
+
+// Whether the repeats are the same, except that those that were due at `time` are due a period
+// later.
+spec fn moves_on(before: [Repeat], after: [Repeat], time: Int) -> Bool {
+  after.size == before.size and every i, each in before {
+    after[i].request == each.request
+      and after[i].period == each.period
+      and after[i].due == if each.due == time { time + each.period } else { each.due }
+  }
+}
+
+spec fn rounds_due(repeats: [Repeat], end: Millis) -> Int {
+  repeats.sum(each => each.rounds_by(end))
+}
+
+// Whether there's one round for each request, in order, which is accepted on its terms or skipped.
+spec fn are_rounds_for(rounds: [Round], requests: [Request], time: Int, radio: Radio) -> Bool {
+  rounds.size == requests.size and every i, round in rounds {
+    match round {
+      :accepted(call) => is_call_for(call, requests[i], time, radio)
+      :skipped(request, _) => request == requests[i]
+    }
+  }
+}
+
+spec fn accepted_in(rounds: [Round]) -> [Call] {
+  rounds.filter_map(round => if round is :accepted(call) { call } else { none })
 }

@@ -6,8 +6,10 @@ pub const max_rounds_per_advance = 10_000
 
 pub type Period = Int where 1 <= it <= end_of_clock
 
-// `due` is when its next round starts, which may be past the end of the clock.
-data Repeat { request: Request, period: Period, due: Int }
+// When a repeat's next round starts, which may be up to a period past the end of the clock.
+type Due = Int where 0 <= it <= 2 * end_of_clock
+
+data Repeat { request: Request, period: Period, due: Due }
 
 pub type Round = accepted(Call) | skipped(request: Request, reason: Refusal)
 
@@ -19,6 +21,21 @@ pub data Leg { replies: List<Reply>, rounds: List<Round> }
 
 // Accepts the first round as a call, and has another start every `period`.
 pub fn Phone.repeat(edit self, request: Request, period: Period) -> Call {
+  claim succeeds
+    == (not is_repeating(old @repeats, request.app, request.job)
+      and (old @repeats).size < max_repeats
+      and (old self).can_promise(request))
+  claim if fails { identical(self, old self) }
+  claim if fails :too_soon(shortest_wait) { @names_shortest_wait(request, shortest_wait) }
+  claim if succeeds { @has_booked(old self, request, result) }
+  claim if succeeds {
+    @phone_uses == old @phone_uses + [history.phone_use(request.app, @now)]
+  }
+
+  claim if succeeds {
+    @repeats == old @repeats + [Repeat { request, period, due: @now + period }]
+  }
+
   if @repeats.any(each => each.is_named(request.app, request.job)) {
     fail Refusal.already_repeating
   }
@@ -31,6 +48,17 @@ pub fn Phone.repeat(edit self, request: Request, period: Period) -> Call {
 
 // Ends a repeat. Its rounds that were accepted are still answered.
 pub fn Phone.stop(edit self, app: Str, job: Str) {
+  claim succeeds == is_repeating(old @repeats, app, job)
+  claim if fails { identical(self, old self) }
+  claim @repeats
+    == (old @repeats).filter(each => each.request.app != app or each.request.job != job)
+  claim if succeeds {
+    @phone_uses == old @phone_uses + [history.phone_use(app, @now)]
+  }
+
+  claim @timetable == old @timetable and @now == old @now
+  claim @accepted == old @accepted and @sent == old @sent
+
   position = @repeats.find_where(each => each.is_named(app, job)) else fail Refusal.not_repeating
   _ = @repeats.remove(position)
   @use_radio(app)
@@ -41,6 +69,9 @@ fn Repeat.is_named(self, app: Str, job: Str) -> Bool { @request.app == app and @
 // Returns the time that an advance will end at, unless it's refused.
 pub fn Phone.end_of_advance(self, elapsed: Millis) -> Millis {
   claim (fails :past_end_of_clock) == (@now + elapsed > end_of_clock)
+  claim succeeds
+    == (@now + elapsed <= end_of_clock
+      and rounds_due(@repeats, @now + elapsed) <= max_rounds_per_advance)
   claim if succeeds { result == @now + elapsed }
 
   end = on_clock(@now + elapsed)
@@ -57,25 +88,81 @@ fn Repeat.rounds_by(self, time: Millis) -> Int {
 // is over when a leg has no rounds, since a reply may follow those that start at `end`.
 pub fn Phone.advance_toward(edit self, end: Millis) -> Leg {
   proved require @now <= end
+  claim old @now <= @now <= end and (@now == end or not result.rounds.is_empty())
 
-  var time = end
-  for each in @repeats { time = min(time, each.due) }
+  // No round is passed over. Each that's due now is accepted or skipped, and no other starts.
+  claim every each in old @repeats { @now <= each.due }
+  claim are_rounds_for(result.rounds, due_at(old @repeats, @now), @now, @radio)
+  claim moves_on(old @repeats, @repeats, @now)
+  claim @accepted == old @accepted + accepted_in(result.rounds)
+  claim @phone_uses == old @phone_uses
 
-  var requests = List<Request>()
-  for edit each in @repeats {
-    if each.due == time {
-      requests.push(each.request)
-      each.due += each.period
-    }
-  }
+  // So the legs start just as many rounds as `end_of_advance` counted.
+  claim rounds_due(old @repeats, end) == result.rounds.size + rounds_due(@repeats, end)
 
+  // The replies keep their promises, among the calls that were booked before these rounds.
+  claim @sent == old @sent + result.replies
+  claim take_turns(result.replies, old @timetable.free_at, @timetable.free_at)
+  claim every reply in result.replies { reply.start <= @now }
+  claim holds_no_urgent_reply(old @timetable, result.replies, @now + 1)
+  claim gives_true_reasons(old @timetable, result.replies, old @last_used, @radio)
+
+  time = next_moment(@repeats, end)
+  requests = take_due(edit @repeats, time)
+  proof counts_down(old @repeats, @repeats, time, end)
   replies = @wait_until(time)
-  var rounds = List<Round>()
-  for request in requests { rounds.push(@start_round(request)) }
-  Leg { replies, rounds }
+  Leg { replies, rounds: @start_rounds(requests) }
 }
 
+fn next_moment(repeats: [Repeat], end: Millis) -> Millis {
+  claim result <= end and every each in repeats { result <= each.due }
+  claim result == end or any each in repeats { result == each.due }
+
+  var time = end
+  for each in repeats { time = min(time, each.due) }
+  time
+}
+
+// Returns the requests that are due at `time`, and makes each due a period later.
+fn take_due(edit repeats: List<Repeat>, time: Millis) -> List<Request> {
+  claim result == due_at(old repeats, time) and moves_on(old repeats, repeats, time)
+
+  requests = repeats.filter(each => each.due == time).map(each => each.request)
+  for edit each in repeats {
+    if each.due == time { each.due += each.period }
+  }
+
+  requests
+}
+
+fn Phone.start_rounds(edit self, requests: [Request]) -> List<Round> {
+  claim are_rounds_for(result, requests, @now, @radio)
+  claim @accepted == old @accepted + accepted_in(result)
+  claim @timetable.free_at == old @timetable.free_at
+
+  var rounds = List<Round>()
+  for i, request in requests {
+    invariant are_rounds_for(rounds, requests[..i], @now, @radio)
+    invariant @accepted == old @accepted + accepted_in(rounds)
+    invariant @timetable.free_at == old @timetable.free_at
+
+    rounds.push(@start_round(request))
+  }
+
+  rounds
+}
+
+// A round is accepted just when a call would be, and on the same terms.
 fn Phone.start_round(edit self, request: Request) -> Round {
+  claim (result is :accepted(_)) == (old self).can_promise(request)
+  claim match result {
+    :accepted(call) => @has_booked(old self, request, call)
+    :skipped(skipped, _) =>
+      skipped == request and identical(self, Phone { ..old self, tallies: @tallies })
+  }
+
+  claim if result is :skipped(_, :too_soon(wait)) { @names_shortest_wait(request, wait) }
+
   call = @book(request, is_round: true) catch reason {
     @tallies[request.app].skipped += 1
     return :skipped(request, reason)

@@ -73,8 +73,13 @@ fn run_command(edit connection: listener.Connection, edit session: Session, give
 // Each leg is sent before the next is worked out, so a long advance takes no more memory than a
 // short one.
 fn advance(edit connection: listener.Connection, edit session: Session, elapsed: Millis) {
+  claim if succeeds { session.phone.now == old session.phone.now + elapsed }
+  claim if fails Refusal(_) { identical(session, old session) }
+
   end = session.phone.end_of_advance(elapsed)
   loop {
+    invariant session.phone.now <= end
+
     leg = session.phone.advance_toward(end)
     send_replies(edit connection, session, leg.replies)
     if leg.rounds.is_empty() { break }
