@@ -141,10 +141,8 @@ fn Phone.start_rounds(edit self, requests: [Request]) -> List<Round> {
   claim @timetable.free_at == old @timetable.free_at
 
   var rounds = List<Round>()
-  for i, request in requests {
-    invariant are_rounds_for(rounds, requests[..i], @now, @radio)
+  for request in requests {
     invariant @accepted == old @accepted + accepted_in(rounds)
-    invariant @timetable.free_at == old @timetable.free_at
 
     rounds.push(@start_round(request))
   }

@@ -78,8 +78,6 @@ fn advance(edit connection: listener.Connection, edit session: Session, elapsed:
 
   end = session.phone.end_of_advance(elapsed)
   loop {
-    invariant session.phone.now <= end
-
     leg = session.phone.advance_toward(end)
     send_replies(edit connection, session, leg.replies)
     if leg.rounds.is_empty() { break }

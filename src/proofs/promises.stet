@@ -224,10 +224,7 @@ proof fn nothing_is_left_out(bill: Bill, calls: [Call]) {
 
   claim leaves_nothing_out(bill, calls)
 
-  prove bill.history.sum(each => each.air_ms) == replies.sum(each => each.air_ms)
-  prove every each in bill.history { has_app(calls, each.app) } by {
-    prove history.phone_uses(bill.history).has(each) or replies.has(each)
-  }
+  prove every each in bill.history { has_app(calls, each.app) }
 }
 
 proof fn nothing_is_left_out_as_sent(

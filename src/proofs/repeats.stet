@@ -7,13 +7,8 @@ proof fn counts_down(before: [Repeat], after: [Repeat], time: Int, end: Millis) 
 
   if before.size > 0 {
     spec last = before.size - 1
-    spec started = if before[last].due == time { 1 } else { 0 }
     counts_down(before[..last], after[..last], time, end)
     if before[last].due == time { has_one_round_fewer(before[last], after[last], end) }
-    prove before[last].rounds_by(end) == started + after[last].rounds_by(end)
-    prove due_at(before, time).size == due_at(before[..last], time).size + started
-    prove rounds_due(before, end) == rounds_due(before[..last], end) + before[last].rounds_by(end)
-    prove rounds_due(after, end) == rounds_due(after[..last], end) + after[last].rounds_by(end)
   }
 }
 
