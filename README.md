@@ -56,9 +56,11 @@ A command is one line. Times are milliseconds on the connection's clock, which s
 |-|-|-|
 | `call APP JOB WORK_MS BYTES WAIT_MS` | Starts a job that takes WORK_MS. All of its reply has to arrive within WAIT_MS of the call. | `accepted ID deadline=T` |
 | `call APP JOB WORK_MS BYTES urgent` | The same, but the deadline is the earliest that the server can promise. | `accepted ID deadline=T` |
-| `advance MS` | Moves the clock on. | The replies that have left by then, and `now T` |
-| `finish` | Moves the clock on until every reply has arrived. | The same |
-| `report` | Estimates the energy, as it will be once every accepted call is answered and the radio sleeps. It changes nothing. | `app` lines, two `radio` lines and `total` |
+| `repeat APP JOB WORK_MS BYTES WAIT_MS PERIOD_MS` | Makes that call, which may be `urgent`, and starts another round of it every PERIOD_MS. | `accepted ID deadline=T` |
+| `stop APP JOB` | Ends a repeat, and uses the radio as a call does. The rounds that were accepted are still answered. | `ok` |
+| `advance MS` | Moves the clock on. | The replies that have left and the rounds that have started by then, and `now T` |
+| `finish` | Ends every repeat without using the radio, and moves the clock on until every reply has arrived. | The replies, and `now T` |
+| `report` | Estimates the energy, as it will be once every accepted call is answered and the radio sleeps, if no more rounds start. It changes nothing. | `app` lines, `rounds` lines, two `radio` lines and `total` |
 | `radio WAKE_UJ ACTIVE_MW IDLE_MW TAIL_MS BYTES_PER_MS` | Describes the radio, before any call is accepted. The default, `300000 1700 1000 10000 1000`, is roughly LTE. | `ok` |
 | `bodies on`, `bodies off` | While on, as it is at first, each `reply` line is followed by BYTES of filler and a newline. | `ok` |
 
@@ -66,35 +68,53 @@ A command that can't be carried out changes nothing, and gets one of these:
 - `refused too_soon shortest_wait=MS`: the job, its air time and the earlier promises don't leave room. The server keeps its bookings in their order, so on a crowded link it may refuse a call that a reshuffle could fit.
 - `refused too_many_calls` or `too_many_apps`: a phone can have 1,000 calls waiting, and 1,000 apps.
 - `refused past_end_of_clock`: the clock ends at 100,000,000,000 ms, which is about three years.
+- `refused already_repeating`, or else `too_many_repeats`: an APP and JOB can have one repeat, and a phone 100. These come before a call's refusals.
+- `refused not_repeating`: there's no such repeat to stop.
+- `refused too_many_rounds`: one `advance` can start 10,000 rounds, accepted or skipped. `past_end_of_clock` comes first.
 - `refused radio_in_use`: a call has already been accepted.
-- `error usage: …`: an argument is wrong. A name has up to 32 ASCII letters, digits, `_`, `-` or `.`, and a reply up to 16 MiB. A radio's numbers go up to 10 J, 100 W, 100 W, an hour and 10 MB a millisecond, and its speed is at least 1.
+- `error usage: …`: an argument is wrong. A name has up to 32 ASCII letters, digits, `_`, `-` or `.`, and a reply up to 16 MiB. A radio's numbers go up to 10 J, 100 W, 100 W, an hour and 10 MB a millisecond, and its speed is at least 1. So is a period.
 
 The connection is closed after a line that isn't a command or is over 256 bytes, and after ten minutes of silence or of not reading what the server is trying to send. Blank lines are ignored.
+
+## Repeats
+Every call wakes the radio, so an app that polls should ask once, with `repeat`. Its later rounds start on the server, during `advance`, and starting one doesn't use the radio in either bill. Otherwise a round is just the call that could have been sent at that moment, and rounds may overlap. Until it starts, it has no booking and no effect on any reply.
+
+`advance` prints a line for each later round, among the replies and in order of time:
+- `round ID APP JOB at=T deadline=D`, if it's accepted.
+- `skipped APP JOB at=T REASON`, if that call would have got `refused REASON`. It takes no id and is in neither bill, and the repeat goes on.
+
+Within a millisecond, a reply that was going to leave goes first. Then the rounds start, oldest repeat first, and then a reply may leave if the link is still free.
+
+A report has `rounds APP accepted=N skipped=K longest_held=MS` for each app that has ever had a repeat, in the order of the `app` lines. It covers first rounds and later ones, but no plain calls, and has waiting replies at the times that the report expects.
 
 ## When a reply leaves
 The link carries one whole reply at a time. Each accepted call gets a booking on it, as late as its deadline allows, and its reply leaves earlier only if all the others can still follow it in time, in their order. `why=` gives the reason:
 - `urgent`: it's urgent, and the link can carry it.
-- `burst`: the radio has just carried a call or another reply.
+- `burst`: the radio has just carried a call, a `stop` or another reply.
 - `awake`: the radio is idle but not yet asleep. Using it starts its tail again, so the reply is held instead if that would cost more than a wakeup and it can wait for a job that will finish after the radio sleeps.
 - `before_urgent`: it's first in line, and a finished urgent reply can't go ahead without making some reply late.
 - `deadline`: it can't be held any longer, with the bookings kept in their order.
 
-An app pays for its own time on the air. The apps in a burst, whether they called or were answered, pay equal parts of the wakeup before it and the idle time after it. The timing is a rule of thumb and not an optimum, so a saving can be negative, as when a large reply is held that could have filled idle time.
+An app pays for its own time on the air. The apps in a burst, whether they called, stopped a repeat or were answered, pay equal parts of the wakeup before it and the idle time after it. The timing is a rule of thumb and not an optimum, so a saving can be negative, as when a large reply is held that could have filled idle time.
 
 ## What's proved
-The proofs are about one phone, from a parsed command to the replies and bills that it returns.
+The proofs are about one phone, from a parsed command to the replies, rounds and bills that it returns. A call here may be a round.
 - **Deadlines.** A reply never leaves before its job has finished, and arrives by the deadline that was accepted. No call is still waiting at its deadline, and replies never overlap.
 - **One reply each.** Every accepted call has an id of its own, and has had exactly one reply or is still waiting. After `finish`, none is waiting.
 - **Accepting.** A call is accepted exactly when it's within the limits and its wait covers the earliest arrival. That's the wait that `too_soon` names, and an urgent call's deadline. It passes over no gap between the bookings that's long enough, and no other timing of them in the same order would give a sooner one. So on a free link it's just the job's time plus its air time. A different order might do better.
+- **Rounds.** A round is due a period after the last, and the clock never passes one. Each is accepted just when that call would be, and on the same terms, or else is returned as skipped. They start oldest repeat first, and no others start, so none follows a `stop` or `finish`.
+- **Limits on repeats.** A repeat is accepted exactly when its call would be, its APP and JOB aren't repeating, and there's room. An advance is refused exactly when it would pass the end of the clock or start too many rounds. A refused `repeat`, `stop` or `advance` changes nothing.
 - **Urgent replies.** In what `advance` and `finish` return, a finished urgent reply waits only while a reply is already on the air (even one that could have waited for it), another urgent one leaves, or the others couldn't all follow it in time, in their order. In that last case, the link is left unused only while the job that's first in line is still running.
 - **Reasons.** `urgent` is given just to urgent replies. A `burst` reply leaves just as the radio's last use ends, and an `awake` one within the tail after it. So a reply that isn't urgent wakes the radio only if its booking has come, or it's first in line and a finished urgent one can't go ahead.
 - **Energy.** In both bills, the apps' shares add up to the microjoule to the cost of the radio's wakeups, air time and idle time. There's a wakeup for the first use and after each pause that's longer than the tail, and no other. The idle time after every burst is counted, including the last.
-- **The comparison.** Both bills are on the phone's radio, list the same apps, and count every accepted call at its time and the air time of every reply. One has each reply when it left, or if it's still waiting, at a time that meets its deadline. The other hands each to the link as its job finishes.
+- **The comparison.** Both bills are on the phone's radio, list the same apps, and count the air time of every reply. Both have a use by the phone at the time of each accepted `call`, `repeat` and `stop`, and no other, so none for a later round. One has each reply when it left, or if it's still waiting, at a time that meets its deadline. The other hands each to the link as its job finishes.
 
 ## What's only tested
 - That a held reply takes each chance that "When a reply leaves" describes, which goes first when several could, and where a new booking goes in the order.
 - Which app pays what, and that a report has the waiting replies at just the times that they'd leave.
-- Which refusal a call gets, the parsing and printing of lines, the bodies, the ten-minute limit, and that a connection passes each command to its phone and sends back the answer.
+- That splitting an advance changes nothing but the `now` lines, and that a reply can leave just after the rounds at an advance's last millisecond.
+- The numbers in the `rounds` lines.
+- Which refusal a command or a round gets, the parsing and printing of lines, the bodies, the ten-minute limit, and that a connection passes each command to its phone and sends back the answer.
 - That connections don't affect each other.
 
 For these, generated sessions are compared with plain models that step through every millisecond. Some run through the real server on a simulated network, alone and three at once, and every byte of the answers has to match. Their jobs, replies and radios are small, so the limits have tests written by hand, and test/run.stet takes the largest sizes through the built program.
@@ -102,6 +122,6 @@ For these, generated sessions are compared with plain models that step through e
 Overflow and indexes are checked at run time, where the compiler hasn't ruled a fault out. Nothing proves that a command ends without a panic, which would close its own connection.
 
 ## The code
-In src/, talk.stet handles a connection, with command.stet to parse and answer.stet to print. phone.stet joins the rest: timetable.stet keeps the deadlines, policy.stet chooses what leaves, meter.stet counts energy, and baseline.stet works out what sending at once would cost.
+In src/, talk.stet handles a connection, with command.stet to parse and answer.stet to print. phone.stet, with its part repeats.stet, joins the rest: timetable.stet keeps the deadlines, policy.stet chooses what leaves, meter.stet counts energy, and baseline.stet works out what sending at once would cost.
 
 Only claims use promises.stet, which defines the phone's promises, and history.stet, which defines a radio's wakeups and idle time. The lemmas are in src/proofs/. The plain models are phone_model.tests, radio_model.tests and server_model.tests. Keep them apart from the code that they check.
