@@ -1,7 +1,7 @@
 # Notes
 
 ## Open questions about the spec
-- **Should a round's reply be held when its repeat's next round is coming soon?** Here it isn't, since a round has no effect on any timing until it starts. So a repeat whose period is within the radio's tail can keep the radio awake for good. `repeat a j 0 1000 600000 9000` saves nothing, though each reply could wait ten minutes. Counting the coming rounds as company would let the radio sleep.
+- **May an urgent reply, or one that's due, use the idle radio once the `linger` limit has passed?** Here it does. The ticket holds every finished reply outside a burst until the radio sleeps, but for these that would break rules 1 and 2. So replies still leave with `why=urgent`, `before_urgent` and `deadline`, and others join their bursts. They can keep the radio awake for good, as `repeat a j 0 1000 urgent 9000` does under any limit.
 
 ## Rules that must always hold
 1. If the server accepted my call, the whole reply arrives by the deadline that it accepted.
@@ -12,9 +12,13 @@
 6. Nothing that another connection does changes my replies or my report.
 7. Every round that comes due is either accepted, and answered once by its deadline, or shown as skipped. None starts after its repeat has ended.
 8. Splitting an accepted `advance` into shorter ones changes nothing but the `now` lines.
+9. No reply leaves with `why=awake` once the `linger` limit has passed.
+10. `linger` is no use of the radio, and the bill for sending at once takes no notice of the limit.
+11. If I never set a limit, no reply is held for one.
 
 ## Decided by the owner
 - **A call wakes the radio,** since it comes from the phone. So do `repeat` and `stop`, but a later round doesn't. A called job that ends within the radio's idle time has little to save, and the savings come from longer jobs and later rounds.
+- **A round has no effect on any timing until it starts.** So a repeat whose period is within the radio's tail can keep the radio awake for good, and `repeat a j 0 1000 600000 9000` saves nothing. The remedy is `linger`, which the client sets.
 - **The client moves the simulated clock,** and each connection has its own. The same lines always get the same answers, and a day takes no time to replay.
 - **An urgent reply never breaks an earlier promise, or interrupts another reply.** It's promised the first time at which the link can carry it whole, and nothing accepted later can delay that. So an urgent call that comes just as held replies run out of time waits behind them.
 - **The server doesn't reorder its bookings to fit a call,** since no quick method always finds the best order. On a crowded link, that can cost a refusal or a later urgent promise. After `call a j 50000 100 urgent` and `call b j 20000 16000000 66500`, the reply to `call c j 55000 100 urgent` waits 11 s behind b's, which could have left at 20000.
@@ -34,3 +38,5 @@
 - Calls that are still waiting when their connection closes are dropped with it, and its repeats end.
 - PERIOD_MS goes up to the length of the clock, as every other time does. A round that's due after the clock's end never starts.
 - A plain call may have the same APP and JOB as a repeat. It isn't one of its rounds.
+- The `linger` limit counts from the moment that a waking reply leaves, and not from its arrival. A call or a `stop` during a reply counts from its own moment too.
+- A reply that the limit holds keeps its booking, and counts as a waiting call. So a limit can change which later calls fit, and one that's refused or skipped is in neither bill.
