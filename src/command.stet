@@ -14,6 +14,7 @@ pub type Command =
   | finish
   | report
   | radio(Radio)
+  | linger(Millis?)
   | bodies(Bool)
 
 // `usage` means that the line names a command, but its arguments are wrong.
@@ -35,6 +36,7 @@ pub fn parse(line: [u8]) -> Command {
     "report" => if arguments.is_empty() { :report } else { fail BadLine.usage("report") }
     "radio" => parse_radio(arguments)
       else fail BadLine.usage("radio WAKE_UJ ACTIVE_MW IDLE_MW TAIL_MS BYTES_PER_MS")
+    "linger" => parse_linger(arguments) else fail BadLine.usage("linger MS|off")
     "bodies" => parse_bodies(arguments) else fail BadLine.usage("bodies on|off")
     else => fail BadLine.not_a_command
   }
@@ -79,6 +81,11 @@ fn parse_radio(arguments: [Str]) -> Command? {
     tail_ms: try Tail.of(try tail.parse_digits(10)),
     bytes_per_ms: try Speed.of(try speed.parse_digits(10)),
   })
+}
+
+fn parse_linger(arguments: [Str]) -> Command? {
+  [limit] = arguments else return none
+  if limit == "off" { :linger(none) } else { :linger(try parse_millis(limit)) }
 }
 
 fn parse_bodies(arguments: [Str]) -> Command? {

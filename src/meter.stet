@@ -4,6 +4,7 @@
 // on the air. The apps in a burst pay equal parts of the wakeup before it and the idle time after
 // it.
 import decimal
+import ./clock { Millis }
 import ./history { Use }
 import ./radio { Radio }
 
@@ -97,6 +98,12 @@ pub fn Meter.new(radio: Radio) -> Meter { Meter { bill: Bill { radio } } }
 pub fn Meter.app_count(self) -> Size { @bill.shares.size }
 
 pub fn Meter.has_app(self, app: Str) -> Bool { @bill.shares.has(app) }
+
+// Whether a use at `time` would have to wake the radio.
+pub fn Meter.is_asleep(self, time: Millis) -> Bool {
+  latest = @burst else return true
+  time - latest.end > @bill.radio.tail_ms
+}
 
 // Records that an app uses the radio for `air_ms`, which is 0 for a call. That begins at `time`, or
 // as soon afterward as the link is free. Uses have to be recorded in order of time.

@@ -34,7 +34,9 @@ pub type Phone {
   pub readonly now: Millis = 0,
   radio: Radio,
   timetable: Timetable = Timetable.new(),
-  last_used: Millis = 0,  // when the radio last carried a call or a stop, or finished a reply
+  last_used: Millis = 0,    // when the radio last carried a call or a stop, or finished a reply
+  linger: Millis? = none,   // how long replies may keep the radio awake, if there's a limit
+  linger_from: Millis = 0,  // when the radio last woke, or the phone last used it
   accepted_count: Int = 0,
   meter: Meter,
   baseline: Baseline,
@@ -101,6 +103,8 @@ pub fn Phone.set_radio(edit self, radio: Radio) {
   @baseline = Baseline.new(radio)
 }
 
+pub fn Phone.set_linger(edit self, limit: Millis?) { @linger = limit }
+
 // Accepts a call, and returns it with the deadline that the server promises.
 pub fn Phone.accept(edit self, request: Request, is_round: Bool = false) -> Call {
   claim succeeds == (old self).can_promise(request)
@@ -166,6 +170,7 @@ fn Phone.use_radio(edit self, app: Str) {
 
   @phone_uses = proof_only(@phone_uses + [history.phone_use(app, @now)])
   @last_used = max(@last_used, @now)
+  @linger_from = @now
   @meter.record(app, @now, 0)
   @baseline.use_radio(app, @now)
 }
@@ -264,7 +269,7 @@ fn Phone.send_until(edit self, time: Millis) -> List<Reply> {
   claim @timetable.free_at == last_arrival(result, old @timetable.free_at)
 
   var replies = List<Reply>()
-  while policy.next_departure(@timetable, @last_used, @radio) is some(next) {
+  while policy.next_departure(@timetable, @last_used, @linger_until(), @radio) is some(next) {
     invariant sends(old @timetable, replies, @timetable)
     invariant is_what_remains(old @timetable, replies, @timetable)
     invariant holds_no_urgent_reply(old @timetable, replies, @timetable.free_at)
@@ -284,6 +289,7 @@ fn Phone.send_until(edit self, time: Millis) -> List<Reply> {
     call = @timetable.send(next.position, next.start)
     @now = next.start
     @last_used = @timetable.free_at
+    if @meter.is_asleep(@now) { @linger_from = @now }
     @meter.record(call.app, next.start, call.air_ms)
     if call.is_round {
       edit tally = @tallies[call.app]
@@ -300,5 +306,7 @@ fn Phone.send_until(edit self, time: Millis) -> List<Reply> {
   @sent = proof_only(@sent + replies)
   replies
 }
+
+fn Phone.linger_until(self) -> Int? { @linger_from + try @linger }
 
 fn on_clock(time: Int) -> Millis { Millis.of(time) else fail Refusal.past_end_of_clock }

@@ -131,3 +131,36 @@ test "nothing is promised past the end of the clock" {
   phone.call("a", 0, 10, :up_to(10))
   expect phone.finish().size == 1 and phone.now == end_of_clock
 }
+
+test "a limit counts from when a waking reply leaves, and only one after the tail wakes the radio" {
+  var phone = Phone.new(slow)
+  phone.set_linger(20)
+  phone.call("a", 100, 10, :urgent)
+  phone.call("b", 115, 1, :up_to(5000))
+  phone.call("c", 211, 10, :urgent)
+  phone.call("d", 231, 1, :up_to(5000))
+  phone.call("e", 233, 1, :up_to(5000))
+  expect summary(phone.finish())
+    == "a 100 urgent, c 211 urgent, b 221 burst, d 231 awake, e 4999 deadline"
+}
+
+test "a limit counts from a call that comes during a reply, and not from that reply's arrival" {
+  var phone = Phone.new(slow)
+  phone.set_linger(50)
+  phone.call("a", 0, 40, :urgent)
+  _ = phone.advance(10)
+  phone.call("b", 50, 1, :up_to(5000))
+  phone.call("c", 52, 1, :up_to(5000))
+  expect summary(phone.finish()) == "b 60 awake, c 5009 deadline"
+}
+
+test "setting a limit doesn't start the count again, and finish keeps the limit" {
+  var phone = Phone.new(slow)
+  phone.call("a", 30, 1, :up_to(1000))
+  _ = phone.advance(25)
+  phone.set_linger(20)
+  expect summary(phone.finish()) == "a 999 deadline"
+
+  phone.call("b", 21, 1, :up_to(1000))
+  expect summary(phone.finish()) == "b 1999 deadline"
+}

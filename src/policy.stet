@@ -14,8 +14,14 @@ pub table Reason | rank: Int {
 
 pub data Departure { position: Size, start: Int, reason: Reason }
 
-// `last_used` is when the radio last carried a call, or finished a reply.
-pub fn next_departure(timetable: Timetable, last_used: Millis, radio: Radio) -> Departure? {
+// `last_used` is when the radio last carried a call, or finished a reply. `linger_until` is the
+// last moment at which a reply may leave just because the radio is awake, if there's a limit.
+pub fn next_departure(
+  timetable: Timetable,
+  last_used: Millis,
+  linger_until: Int?,
+  radio: Radio,
+) -> Departure? {
   proved require last_used <= timetable.free_at
   claim (result is none) == timetable.calls.is_empty()
   claim if result is some(next) { timetable.can_send(next.position, next.start) }
@@ -49,6 +55,7 @@ pub fn next_departure(timetable: Timetable, last_used: Millis, radio: Radio) -> 
     start = max(timetable.free_at, call.ready)
     has_company = company_at is some(time) and time <= timetable.starts[position]
     reason = reason_to_leave(call, start - last_used, has_company, radio) else continue
+    if reason is :awake and linger_until is some(limit) and start > limit { continue }
     candidate = if start <= last_chances[position] {
       Departure { position, start, reason }
     } else if call.is_urgent {

@@ -26,7 +26,7 @@ fn urgent(ready: Millis, air_ms: AirTime, deadline: Millis) -> Call {
 fn first_to_leave(calls: [Call]) -> (Int, Int, Reason) {
   var timetable = Timetable.new()
   for i, call in calls { expect timetable.book(Call { ..call, id: i + 1 }) }
-  next = next_departure(timetable, 0, small) else panic("nothing leaves")
+  next = next_departure(timetable, 0, none, small) else panic("nothing leaves")
   (timetable.calls[next.position].id, next.start, next.reason)
 }
 

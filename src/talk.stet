@@ -63,6 +63,10 @@ fn run_command(edit connection: listener.Connection, edit session: Session, give
       session.phone.set_radio(model)
       connection.send("ok\n")
     }
+    :linger(limit) => {
+      session.phone.set_linger(limit)
+      connection.send("ok\n")
+    }
     :bodies(is_on) => {
       session.sends_bodies = is_on
       connection.send("ok\n")
