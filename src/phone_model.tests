@@ -38,6 +38,8 @@ pub data PhoneModel {
   radio_uses: List<Use> = [],
   all_at_once: List<Use> = [],  // the uses as they'd be if each reply went as its job finished
   phone_used_at: Int = 0,
+  reply_woke_at: Int = 0,
+  linger: Int? = none,
   repeats: List<Repeating> = [],
   events: List<Event> = [],
 }
@@ -67,6 +69,8 @@ fn PhoneModel.arrival_from(self, job: Job, place: Int) -> Int? {
   arrival = max(turn, job.ready) + job.air_ms
   if are_in_time(@waiting[place..], arrival) { arrival } else { none }
 }
+
+fn PhoneModel.last_used(self) -> Int { max(@last_arrival(), @phone_used_at) }
 
 fn PhoneModel.send_from_phone(edit self, app: Str) {
   @phone_used_at = @now
@@ -160,6 +164,7 @@ pub fn PhoneModel.finish(edit self) -> List<Event> {
 fn PhoneModel.use_link(edit self) {
   if @waiting.is_empty() or @now < @last_arrival() { return }
   (place, why) = @choose() else return
+  if @now > @last_used() + @radio.tail_ms { @reply_woke_at = @now }
   job = @waiting.remove(place)
   @sent.push(Sent { job, start: @now, why })
   @events.push(:reply(Sent { job, start: @now, why }))
@@ -172,11 +177,12 @@ fn PhoneModel.choose(self) -> (Int, Text)? {
     if job.is_urgent and @can_leave(place) { return (place, "urgent") }
   }
 
-  last_used = max(@last_arrival(), @phone_used_at)
+  last_used = @last_used()
   sleeps_at = last_used + @radio.tail_ms
   for place, job in @waiting {
     if not @can_leave(place) or @now > sleeps_at { continue }
     if @now == last_used { return (place, "burst") }
+    if @linger is some(limit) and @now - max(@reply_woke_at, @phone_used_at) > limit { continue }
 
     is_costly = (@now - last_used) * @radio.idle_mw > @radio.wake_uj
     has_company = @waiting.any(other => {

@@ -7,6 +7,7 @@ import ./radio_model { BillModel }
 // The numbers are small, so that jobs, deadlines and tails often meet.
 pub type App = mail | chat | maps
 pub type Short = Int where 0 <= it <= 40
+pub type Brief = Int where 0 <= it <= 25
 pub type Long = Int where 0 <= it <= 120
 pub type Bytes = Int where 0 <= it <= 20
 pub type Power = Int where 0 <= it <= 7
@@ -17,26 +18,26 @@ pub data SmallRadio { wake_uj: Short, active_mw: Power, idle_mw: Power, tail: Sh
 // An urgent call has no `wait`.
 pub data Call { app: App, work: Short, size: Bytes, wait: Long? }
 pub type Calls = List<Call> where it.size <= 6
-pub type Other = finish | report | radio(SmallRadio) | bodies(Bool) | mistake
+pub type Other = finish | report | radio(SmallRadio) | linger(Brief?) | bodies(Bool) | mistake
 
 // Most of the lines are calls, or the link would seldom be crowded.
 pub data Turn { calls: Calls, other: Other?, elapsed: Short }
 pub type Turns = List<Turn> where it.size <= 12
 pub type StartTime = Int where 0 <= it <= phone_model.last_time
 
-// A client describes its radio, moves its clock to `start`, and then takes its turns.
-pub data Script { radio: SmallRadio, start: StartTime, turns: Turns }
+// A client describes its radio, moves its clock to `start`, may set a limit, and then takes its
+// turns.
+pub data Script { radio: SmallRadio, start: StartTime, linger: Brief?, turns: Turns }
 
 // A session with repeats is shorter, since one can start a round in every millisecond. It can't
 // reach the limits on calls, repeats or rounds.
 pub type Poll = sync | feed
 pub type Period = Int where 1 <= it <= 25
-pub type Brief = Int where 0 <= it <= 25
 pub type Change = repeat(Call, Poll, Period) | stop(App, Poll) | call(Call)
 pub type Changes = List<Change> where it.size <= 4
 pub data PollingTurn { changes: Changes, other: Other?, elapsed: Brief }
 pub type PollingTurns = List<PollingTurn> where it.size <= 6
-pub data PollingScript { radio: SmallRadio, start: StartTime, turns: PollingTurns }
+pub data PollingScript { radio: SmallRadio, start: StartTime, linger: Brief?, turns: PollingTurns }
 
 // Neither has its last newline.
 pub data Exchange { line: Text, answer: Text }
@@ -46,6 +47,7 @@ data ServerModel { phone: PhoneModel, has_bodies: Bool = true }
 pub fn Script.exchanges(self) -> List<Exchange> {
   var server = ServerModel { phone: PhoneModel { radio: radio.lte } }
   var exchanges: List<Exchange> = [server.set_radio(@radio), server.advance(@start)]
+  if @linger is not none { exchanges.push(server.other(:linger(@linger))) }
   for turn in @turns {
     for call in turn.calls { exchanges.push(server.call(call)) }
     if turn.other is some(other) { exchanges.push(server.other(other)) }
@@ -60,6 +62,7 @@ pub fn Script.exchanges(self) -> List<Exchange> {
 pub fn PollingScript.exchanges(self) -> List<Exchange> {
   var server = ServerModel { phone: PhoneModel { radio: radio.lte } }
   var exchanges: List<Exchange> = [server.set_radio(@radio), server.advance(@start)]
+  if @linger is not none { exchanges.push(server.other(:linger(@linger))) }
   for turn in @turns {
     for change in turn.changes { exchanges.push(server.change(change)) }
     exchanges.push(server.advance(turn.elapsed))
@@ -96,6 +99,10 @@ fn ServerModel.other(edit self, other: Other) -> Exchange {
     }
     :report => Exchange { line: "report", answer: @report() }
     :radio(small) => @set_radio(small)
+    :linger(limit) => {
+      @phone.linger = limit
+      Exchange { line: if limit is some(ms) { "linger {ms}" } else { "linger off" }, answer: "ok" }
+    }
     :bodies(is_on) => {
       @has_bodies = is_on
       Exchange { line: if is_on { "bodies on" } else { "bodies off" }, answer: "ok" }

@@ -18,6 +18,7 @@ type Step =
   | call(app: App, work: Short, size: Bytes, wait: Long)
   | urgent(app: App, work: Short, size: Bytes)
   | advance(Short)
+  | linger(TailMs?)
   | finish
 
 fn radio_with(tail_ms: TailMs) -> Radio {
@@ -69,6 +70,10 @@ fn play(steps: [Step], radio: Radio, ticks_by_one: Bool = false) -> Session {
           for _ in 0..elapsed { session.advance(edit phone, 1) }
         }
 
+        continue
+      }
+      :linger(limit) => {
+        phone.set_linger(limit)
         continue
       }
       :finish => {
@@ -140,6 +145,7 @@ fn modeled_departures(steps: [Step], radio: Radio) -> List<(Int, Int, Text)> {
       :urgent(app, work_ms, size) =>
         _ = model.call(Ask { app: app.name, name: "job", work_ms, size, wait: none })
       :advance(elapsed) => _ = model.advance(elapsed)
+      :linger(limit) => model.linger = limit
       :finish => _ = model.finish()
     }
   }
