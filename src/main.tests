@@ -716,6 +716,12 @@ test "splitting an advance among rounds changes nothing but the now lines" (
   })
 }
 
+// The answers have to end with a report, whose total is as timed, then at once, then saved.
+fn percent_saved(answers: [Text]) -> F64 {
+  energies = answers[answers.size - 1].words().filter_map(word => word.cut('=').1?.to_float())
+  100.0 * energies[2] / energies[1]
+}
+
 test "a day of seven polling apps saves most of its energy, however it's split" with scenarios {
   var setup: List<Text> = ["bodies off"]
   for i in 1..=7 {
@@ -727,9 +733,7 @@ test "a day of seven polling apps saves most of its energy, however it's split" 
     whole = answers_but_now("whole", setup + ["advance 86400000", "report"])
     expect answers_but_now("split", setup + in_steps(86_400_000, 59_999) + ["report"]) == whole
 
-    // The total has the energy as timed, then at once, then saved.
-    energies = whole[whole.size - 1].words().filter_map(word => word.cut('=').1?.to_float())
-    expect energies[2] > energies[1] / 2
+    expect percent_saved(whole) > 50.0
   })
 }
 
@@ -923,4 +927,24 @@ test "past the limit, a reply that's in an urgent one's way isn't held" with sce
     reply 2 b j bytes=20000 sent=5015 arrives=5035 held=15 why=urgent
     now 5035
     """)
+}
+
+test "a limit lets thirty busy apps save most of their energy, however the hour is split"
+    with scenarios {
+  var setup: List<Text> = ["bodies off"]
+  for i in 1..=30 {
+    setup.push("repeat app{i} poll {i * 100} 2000 300000 {60_000 + i * 101}")
+  }
+
+  with_server(() => {
+    unlimited = answers_but_now("unlimited", setup + ["advance 3600000", "report"])
+    limited = setup + ["linger 2000"]
+    whole = answers_but_now("whole", limited + ["advance 3600000", "report"])
+    expect answers_but_now("split", limited + in_steps(3_600_000, 1999) + ["report"]) == whole
+    expect [percent_saved(unlimited).round(), percent_saved(whole).round()] == [18.0, 95.0]
+
+    // The bill for sending at once is the same.
+    expect whole[whole.size - 2] == unlimited[unlimited.size - 2]
+    expect whole[whole.size - 2].starts_with("radio immediate ")
+  })
 }

@@ -15,6 +15,7 @@ fn main() {
   check_many_clients(port)
   check_fullest_phone(port)
   check_longest_advance(port)
+  check_most_held_by_limit(port)
   check_largest_reply(port)
 
   // On Windows, :term is a kill.
@@ -109,6 +110,25 @@ fn check_longest_advance(port: net.Port) {
   if lines.count(line => line.starts_with("rounds ")) != 1000 {
     panic("an app's rounds are missing")
   }
+}
+
+// The most rounds from the most repeats, which a limit holds until the phone is nearly full.
+fn check_most_held_by_limit(port: net.Port) {
+  client = net.connect("127.0.0.1", port)
+  client.add("bodies off\nlinger 0\n".bytes)
+  for i in 1..=100 {
+    name = i.zero_pad(32)
+    client.add("repeat {name} {name} 0 1 580000 60001\nadvance 600\n".bytes)
+    _ = receive(client, "now {i * 600}\n")
+  }
+
+  client.add("advance 6000000\nreport\nfinish\nlinger off\n".bytes)
+  lines = receive(client, "\nok\n").lines()
+  for kind in ["round ", "reply "] {
+    if lines.count(line => line.starts_with(kind)) != 10_000 { panic("a {kind}line is missing") }
+  }
+
+  if lines.any(line => line.ends_with("why=awake")) { panic("a reply left after the limit") }
 }
 
 fn microjoules(line: Str, field: Str) -> Int {
