@@ -37,6 +37,14 @@ pub spec fn wakeups(history: [Use], tail_ms: Int) -> Int {
   wakeups(history[..history.size - 1], tail_ms) + if last_pause(history) > tail_ms { 1 } else { 0 }
 }
 
+// Returns the time of the last use that woke the radio or came from the phone.
+pub spec fn last_wakeup_or_phone_use(history: [Use], tail_ms: Int) -> Int {
+  last = history.last() else return 0
+  earlier = history[..history.size - 1]
+  if last.air_ms == 0 or wakeups(history, tail_ms) > wakeups(earlier, tail_ms) { return last.time }
+  last_wakeup_or_phone_use(earlier, tail_ms)
+}
+
 // The radio is idle in each pause, until it falls asleep.
 pub spec fn idle_between(history: [Use], tail_ms: Int) -> Int {
   claim if tail_ms >= 0 and not history.is_empty() {

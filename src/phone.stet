@@ -63,6 +63,9 @@ pub type Phone {
   // The policy and the meter agree on when the radio was last used.
   claim @last_used == history.end(@meter.bill.history)
 
+  // The limit counts from the meter's last wakeup, or a later use by the phone.
+  claim @linger_from == history.last_wakeup_or_phone_use(@meter.bill.history, @radio.tail_ms)
+
   // The baseline has been given the same calls, the same uses, and the same radio.
   claim @baseline.added == @accepted and @baseline.phone_uses() == @phone_uses
   claim history.has_none_after(@baseline.meter.bill.history, @now)
@@ -83,7 +86,7 @@ pub type Phone {
 
 pub fn Phone.new(radio: Radio) -> Phone {
   claim result.radio == radio and result.now == 0 and result.accepted.is_empty()
-  claim result.repeats.is_empty() and result.phone_uses.is_empty()
+  claim result.repeats.is_empty() and result.phone_uses.is_empty() and result.linger is none
 
   Phone { radio, meter: Meter.new(radio), baseline: Baseline.new(radio) }
 }
@@ -97,13 +100,20 @@ pub fn Phone.set_radio(edit self, radio: Radio) {
     identical(self, old self)
   }
 
+  claim @linger == old @linger
+
   if @accepted_count > 0 { fail Refusal.radio_in_use }
   @radio = radio
   @meter = Meter.new(radio)
   @baseline = Baseline.new(radio)
 }
 
-pub fn Phone.set_linger(edit self, limit: Millis?) { @linger = limit }
+pub fn Phone.set_linger(edit self, limit: Millis?) {
+  // It's no use of the radio, and doesn't start the count again.
+  claim identical(self, Phone { ..old self, linger: limit })
+
+  @linger = limit
+}
 
 // Accepts a call, and returns it with the deadline that the server promises.
 pub fn Phone.accept(edit self, request: Request, is_round: Bool = false) -> Call {
@@ -196,6 +206,7 @@ fn Phone.wait_until(edit self, time: Millis) -> List<Reply> {
   claim @sent == old @sent + result and @accepted == old @accepted
   claim holds_no_urgent_reply(old @timetable, result, @now + 1)
   claim gives_true_reasons(old @timetable, result, old @last_used, @radio)
+  claim keep_to_limit(old @meter.bill.history, result, @linger, @radio)
   claim @timetable.free_at == max(@now, last_arrival(result, old @timetable.free_at))
 
   replies = @send_until(time)
@@ -211,7 +222,8 @@ pub fn Phone.finish(edit self) -> List<Reply> {
   claim @sent == old @sent + result and @accepted == old @accepted
   claim holds_no_urgent_reply(old @timetable, result, @now + 1)
   claim gives_true_reasons(old @timetable, result, old @last_used, @radio)
-  claim @repeats.is_empty() and @phone_uses == old @phone_uses
+  claim keep_to_limit(old @meter.bill.history, result, @linger, @radio)
+  claim @repeats.is_empty() and @phone_uses == old @phone_uses and @linger == old @linger
 
   // The clock stops as the last reply arrives.
   claim @now == last_arrival(result, old @timetable.free_at)
@@ -266,14 +278,19 @@ fn Phone.send_until(edit self, time: Millis) -> List<Reply> {
   claim @sent == old @sent + result and @accepted == old @accepted
   claim holds_no_urgent_reply(old @timetable, result, time + 1)
   claim gives_true_reasons(old @timetable, result, old @last_used, @radio)
+  claim keep_to_limit(old @meter.bill.history, result, @linger, @radio)
   claim @timetable.free_at == last_arrival(result, old @timetable.free_at)
 
   var replies = List<Reply>()
-  while policy.next_departure(@timetable, @last_used, @linger_until(), @radio) is some(next) {
+  while policy.next_departure(@timetable, @last_used, last_moment(@linger, @linger_from), @radio)
+      is some(next) {
     invariant sends(old @timetable, replies, @timetable)
     invariant is_what_remains(old @timetable, replies, @timetable)
     invariant holds_no_urgent_reply(old @timetable, replies, @timetable.free_at)
     invariant gives_true_reasons(old @timetable, replies, old @last_used, @radio)
+    invariant keep_to_limit(old @meter.bill.history, replies, @linger, @radio)
+    invariant @meter.bill.history == old @meter.bill.history + as_uses(replies)
+    invariant @linger_from == history.last_wakeup_or_phone_use(@meter.bill.history, @radio.tail_ms)
     invariant @last_used == last_arrival(replies, old @last_used)
     invariant every reply in replies { reply.start <= time }
     invariant @timetable.free_at == last_arrival(replies, old @timetable.free_at)
@@ -307,6 +324,6 @@ fn Phone.send_until(edit self, time: Millis) -> List<Reply> {
   replies
 }
 
-fn Phone.linger_until(self) -> Int? { @linger_from + try @linger }
+fn last_moment(limit: Millis?, from: Millis) -> Int? { from + try limit }
 
 fn on_clock(time: Int) -> Millis { Millis.of(time) else fail Refusal.past_end_of_clock }

@@ -35,6 +35,10 @@ pub fn next_departure(
     every i in 0..timetable.calls.size { does_not_hold_if_urgent(timetable, next, i) }
   }
 
+  claim if result is some(next) and next.reason is :awake and linger_until is some(limit) {
+    next.start <= limit
+  }
+
   // A burst doesn't end while a finished reply could join it.
   claim if result is some(next) {
     every i in 0..timetable.calls.size {

@@ -132,11 +132,25 @@ spec fn is_ahead_of_urgent(waiting: [Call], call: Call, time: Int) -> Bool {
   }
 }
 
+// No reply left as :awake more than `linger` after the radio last woke or the phone last used it.
+// `before` is the radio's history from before the first of them left.
+spec fn keep_to_limit(before: [Use], replies: [Reply], linger: Millis?, radio: Radio) -> Bool {
+  every i, reply in replies {
+    if reply.reason is :awake and linger is some(limit) {
+      reply.start
+        <= history.last_wakeup_or_phone_use(before + as_uses(replies[..i]), radio.tail_ms) + limit
+    }
+  }
+}
+
+spec fn as_uses(replies: [Reply]) -> [Use] {
+  replies.map(reply => history.reply_of(reply.call, reply.start))
+}
+
 // Whether the bill is for just these uses by the phone and these replies, each at its own time.
 spec fn counts_as_sent(bill: Bill, phone_uses: [Use], replies: [Reply]) -> Bool {
   history.phone_uses(bill.history) == phone_uses
-    and history.replies(bill.history)
-      == replies.map(reply => history.reply_of(reply.call, reply.start))
+    and history.replies(bill.history) == as_uses(replies)
 }
 
 // Whether the bill lists just the apps that made these calls, and has the air time of every reply.

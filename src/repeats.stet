@@ -106,6 +106,7 @@ pub fn Phone.advance_toward(edit self, end: Millis) -> Leg {
   claim every reply in result.replies { reply.start <= @now }
   claim holds_no_urgent_reply(old @timetable, result.replies, @now + 1)
   claim gives_true_reasons(old @timetable, result.replies, old @last_used, @radio)
+  claim keep_to_limit(old @meter.bill.history, result.replies, old @linger, @radio)
 
   time = next_moment(@repeats, end)
   requests = take_due(edit @repeats, time)
