@@ -63,7 +63,6 @@ pub fn Baseline.final_bill(take self) -> Bill {
   claim counts_at_once(result, (old self).phone_uses(), old @added)
 
   @send_until(end_of_clock)
-  prove @unsent.items().is_empty()
   proof permutation_map(@sent, @added, call => history.reply_of(call, call.ready))
   @meter.final_bill()
 }

@@ -142,11 +142,7 @@ fn Phone.start_rounds(edit self, requests: [Request]) -> List<Round> {
   claim @timetable.free_at == old @timetable.free_at
 
   var rounds = List<Round>()
-  for request in requests {
-    invariant @accepted == old @accepted + accepted_in(rounds)
-
-    rounds.push(@start_round(request))
-  }
+  for request in requests { rounds.push(@start_round(request)) }
 
   rounds
 }

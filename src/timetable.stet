@@ -203,8 +203,10 @@ pub fn Timetable.last_chances(self) -> List<Int> {
   for position, call in @calls {
     invariant if position == 0 { ahead_by == end_of_clock } else { chances[0] == @starts[0] }
 
-    // The replies so far take `ahead_ms` on the air, and have to begin by `ahead_by`.
+    // The replies so far take `ahead_ms` on the air.
     invariant ahead_ms == air_time(@calls[..position])
+
+    // They have to begin by `ahead_by`.
     invariant has_to_begin_by(@calls[..position], ahead_by)
 
     var end = min(call.deadline, ahead_by)

@@ -238,6 +238,7 @@ proof fn nothing_is_left_out_as_sent(
   require is_permutation(calls, replies.map(reply => reply.call))
   claim leaves_nothing_out(bill, calls)
 
+  // The order of the replies makes no difference to their air time.
   permutation_sum(calls, replies.map(reply => reply.call), call => call.air_ms)
   prove every reply in replies { calls.has(reply.call) }
   nothing_is_left_out(bill, calls)
