@@ -62,6 +62,7 @@ A command is one line. Times are milliseconds on the connection's clock, which s
 | `finish` | Ends every repeat without using the radio, and moves the clock on until every reply has arrived. | The replies, and `now T` |
 | `report` | Estimates the energy, as it will be once every accepted call is answered and the radio sleeps, if no more rounds start. It changes nothing. | `app` lines, `rounds` lines, two `radio` lines and `total` |
 | `radio WAKE_UJ ACTIVE_MW IDLE_MW TAIL_MS BYTES_PER_MS` | Describes the radio, before any call is accepted. The default, `300000 1700 1000 10000 1000`, is roughly LTE. | `ok` |
+| `linger MS`, `linger off` | Limits how long replies keep the radio awake. At first there's no limit. | `ok` |
 | `bodies on`, `bodies off` | While on, as it is at first, each `reply` line is followed by BYTES of filler and a newline. | `ok` |
 
 A command that can't be carried out changes nothing, and gets one of these:
@@ -91,11 +92,29 @@ A report has `rounds APP accepted=N skipped=K longest_held=MS` for each app that
 The link carries one whole reply at a time. Each accepted call gets a booking on it, as late as its deadline allows, and its reply leaves earlier only if all the others can still follow it in time, in their order. `why=` gives the reason:
 - `urgent`: it's urgent, and the link can carry it.
 - `burst`: the radio has just carried a call, a `stop` or another reply.
-- `awake`: the radio is idle but not yet asleep. Using it starts its tail again, so the reply is held instead if that would cost more than a wakeup and it can wait for a job that will finish after the radio sleeps.
+- `awake`: the radio is idle but not yet asleep. Using it starts its tail again, so the reply is held instead if that would cost more than a wakeup and it can wait for a job that will finish after the radio sleeps. It's also held once the `linger` limit has passed.
 - `before_urgent`: it's first in line, and a finished urgent reply can't go ahead without making some reply late.
 - `deadline`: it can't be held any longer, with the bookings kept in their order.
 
 An app pays for its own time on the air. The apps in a burst, whether they called, stopped a repeat or were answered, pay equal parts of the wakeup before it and the idle time after it. The timing is a rule of thumb and not an optimum, so a saving can be negative, as when a large reply is held that could have filled idle time.
+
+## Letting the radio sleep
+A trickle of replies can keep the radio awake for good, since each starts its tail again. `linger MS` limits that, with MS from 0 to 100,000,000,000.
+
+The time counts from the radio's last wakeup or the last accepted `call`, `repeat` or `stop`, whichever is later. Neither a later round nor a reply that finds the radio awake starts it again. Up to and including MS, replies leave as usual. After that none leaves with `why=awake`, so a finished reply is held until the radio has slept or the phone uses it, and then the usual rules apply. It still joins a burst that's under way, and still leaves if it's urgent, in an urgent one's way, or due.
+
+`linger` applies at once, also to waiting replies and to what `report` expects of them. It doesn't use the radio or start the count again, and the bill for sending at once takes no notice of it. `radio` and `finish` keep it.
+
+**It helps** when replies come more often than the tail, and can wait much longer than it. Over an hour on the default radio:
+
+| The phone | Saved with no limit | With `linger 2000` |
+|-|-|-|
+| Thirty apps that poll about once a minute, and can wait five | 18% | 95% |
+| `repeat a j 0 1000 600000 9000` | 0% | 98% |
+
+**It costs more** when a held reply finds no company, and so pays for a wakeup and a whole tail where it could have used the idle radio. `call a j 3000 1000 60000` alone takes 13.3 J with no limit, and 20.6 J with `linger 2000`. On a quiet phone, leave it off or set it longer than the called jobs take. Held replies also arrive later and count toward the 1,000 waiting calls, so a very busy phone may have more calls refused and rounds skipped.
+
+It saves little if the replies are urgent or can't wait for the radio to sleep, since those leave anyway.
 
 ## What's proved
 The proofs are about one phone, from a parsed command to the replies, rounds and bills that it returns. A call here may be a round.
@@ -106,11 +125,13 @@ The proofs are about one phone, from a parsed command to the replies, rounds and
 - **Limits on repeats.** A repeat is accepted exactly when its call would be, its APP and JOB aren't repeating, and there's room. An advance is refused exactly when it would pass the end of the clock or start too many rounds. A refused `repeat`, `stop` or `advance` changes nothing.
 - **Urgent replies.** In what `advance` and `finish` return, a finished urgent reply waits only while a reply is already on the air (even one that could have waited for it), another urgent one leaves, or the others couldn't all follow it in time, in their order. In that last case, the link is left unused only while the job that's first in line is still running.
 - **Reasons.** `urgent` is given just to urgent replies. A `burst` reply leaves just as the radio's last use ends, and an `awake` one within the tail after it. So a reply that isn't urgent wakes the radio only if its booking has come, or it's first in line and a finished urgent one can't go ahead.
+- **The limit.** No reply leaves as `awake` more than the `linger` limit after the last wakeup or use by the phone that's on the timed bill. `linger` changes nothing but the setting, which a new phone doesn't have, and `radio` and `finish` keep. The other promises here hold under any limit.
 - **Energy.** In both bills, the apps' shares add up to the microjoule to the cost of the radio's wakeups, air time and idle time. There's a wakeup for the first use and after each pause that's longer than the tail, and no other. The idle time after every burst is counted, including the last.
 - **The comparison.** Both bills are on the phone's radio, list the same apps, and count the air time of every reply. Both have a use by the phone at the time of each accepted `call`, `repeat` and `stop`, and no other, so none for a later round. One has each reply when it left, or if it's still waiting, at a time that meets its deadline. The other hands each to the link as its job finishes.
 
 ## What's only tested
 - That a held reply takes each chance that "When a reply leaves" describes, which goes first when several could, and where a new booking goes in the order.
+- That a limit holds no reply until it has passed, and that none is held for one when there's no limit.
 - Which app pays what, and that a report has the waiting replies at just the times that they'd leave.
 - That splitting an advance changes nothing but the `now` lines, and that a reply can leave just after the rounds at an advance's last millisecond.
 - The numbers in the `rounds` lines.
