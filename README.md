@@ -117,21 +117,23 @@ The time counts from the radio's last wakeup or the last accepted `call`, `repea
 It saves little if the replies are urgent or can't wait for the radio to sleep, since those leave anyway.
 
 ## What's proved
-The proofs are about one phone, from a parsed command to the replies, rounds and bills that it returns. A call here may be a round.
+The proofs are about one phone, from a parsed command to the replies, rounds and bills that it returns. They hold under any `linger` limit. A call here may be a round.
+
+The server keeps its bookings in their order, and the rules take that order as given. Another order might fit a call that's refused, or let an urgent reply go sooner.
 - **Deadlines.** A reply never leaves before its job has finished, and arrives by the deadline that was accepted. No call is still waiting at its deadline, and replies never overlap.
 - **One reply each.** Every accepted call has an id of its own, and has had exactly one reply or is still waiting. After `finish`, none is waiting.
-- **Accepting.** A call is accepted exactly when it's within the limits and its wait covers the earliest arrival. That's the wait that `too_soon` names, and an urgent call's deadline. It passes over no gap between the bookings that's long enough, and no other timing of them in the same order would give a sooner one. So on a free link it's just the job's time plus its air time. A different order might do better.
-- **Rounds.** A round is due a period after the last, and the clock never passes one. Each is accepted just when that call would be, and on the same terms, or else is returned as skipped. They start oldest repeat first, and no others start, so none follows a `stop` or `finish`.
+- **Accepting.** A call is accepted exactly when it's within the limits and can wait for the earliest that its reply could arrive. `too_soon` names that wait, and an urgent call is promised that arrival. On a free link, it's just the job's time plus its air time.
+- **Rounds.** A round starts every period, and is either accepted on its repeat's terms or shown as skipped. Those that are due together start oldest repeat first. No others start, so none follows a `stop` or `finish`. A round is skipped only if the same call would be refused, which is proved for one round by itself, and only tested for a whole advance.
 - **Limits on repeats.** A repeat is accepted exactly when its call would be, its APP and JOB aren't repeating, and there's room. An advance is refused exactly when it would pass the end of the clock or start too many rounds. A refused `repeat`, `stop` or `advance` changes nothing.
-- **Urgent replies.** In what `advance` and `finish` return, a finished urgent reply waits only while a reply is already on the air (even one that could have waited for it), another urgent one leaves, or the others couldn't all follow it in time, in their order. In that last case, the link is left unused only while the job that's first in line is still running.
-- **Reasons.** `urgent` is given just to urgent replies. A `burst` reply leaves just as the radio's last use ends, and an `awake` one within the tail after it. So a reply that isn't urgent wakes the radio only if its booking has come, or it's first in line and a finished urgent one can't go ahead.
-- **The limit.** No reply leaves as `awake` more than the `linger` limit after the last wakeup or use by the phone that's on the timed bill. `linger` changes nothing but the setting, which a new phone doesn't have, and `radio` and `finish` keep. The other promises here hold under any limit.
+- **Urgent replies.** A finished urgent reply waits only for a reply that's already on the air (even one that could have waited for it), for another urgent one, or because going next would make another reply late. In that last case, the link is left unused only while the job that's first in line is still running.
+- **Reasons.** `urgent` is given just to urgent replies. A `burst` reply leaves just as the radio's last use ends, and an `awake` one within the tail after it. So a reply that isn't urgent wakes the radio only if its booking has come, or it's first in line and in an urgent one's way.
+- **The `linger` limit.** No reply leaves as `awake` once the limit has passed, counted from when the radio last woke or the phone last used it. Replies that leave for other reasons can still keep the radio awake. `linger` changes nothing but the setting, which is off at first. `radio` and `finish` keep it, and that the other commands do is only tested.
 - **Energy.** In both bills, the apps' shares add up to the microjoule to the cost of the radio's wakeups, air time and idle time. There's a wakeup for the first use and after each pause that's longer than the tail, and no other. The idle time after every burst is counted, including the last.
-- **The comparison.** Both bills are on the phone's radio, list the same apps, and count the air time of every reply. Both have a use by the phone at the time of each accepted `call`, `repeat` and `stop`, and no other, so none for a later round. One has each reply when it left, or if it's still waiting, at a time that meets its deadline. The other hands each to the link as its job finishes.
+- **The comparison.** Both bills have the same radio, the same apps and every accepted call's reply. In both, the phone uses the radio just for each accepted `call`, `repeat` and `stop`, and not for a later round. The timed bill has each reply when it left, or if it's still waiting, at a time that meets its deadline. The other hands each to the link as its job finishes. Neither has a refused call or a skipped round, so a `linger` limit that causes those changes both bills.
 
 ## What's only tested
 - That a held reply takes each chance that "When a reply leaves" describes, which goes first when several could, and where a new booking goes in the order.
-- That a limit holds no reply until it has passed, and that none is held for one when there's no limit.
+- That a `linger` limit holds no reply until it has passed, and that none is held for one when there's no limit.
 - Which app pays what, and that a report has the waiting replies at just the times that they'd leave.
 - That splitting an advance changes nothing but the `now` lines, and that a reply can leave just after the rounds at an advance's last millisecond.
 - The numbers in the `rounds` lines.
