@@ -26,3 +26,26 @@ README.md or NOTES.md names each of these gaps, and each could hurt a user. The 
 In a copy, I planted two slips that `stet prove` passed. The tests caught each, and the committed code has neither.
 - Every accepted `call`, `repeat` and `stop` turns the limit off. No claim says that they keep it.
 - Of the rounds that are due together, all but the first are skipped, though they'd fit. The claim on when a round is skipped covers one round, and the claims on an advance would let it skip them all.
+
+## 2027-01-07, a second look at the same code (1e7b4bc)
+**No bug found.**
+
+Tried on the built server, where the review above didn't look:
+- About 119,000 random sessions with radios, times and sizes from their whole ranges, a fifth of them starting late on the clock. Both bills, each app's share and the `rounds` lines were worked out again from the printed lines, and matched exactly. Leaving out the reports and the refused commands changed no other answer.
+- In about 85,000 of those, bodies turned on and off along the way, with every byte compared. In about 60,000, a `too_soon` call sent again: its `shortest_wait` was accepted, and 1 ms less wasn't.
+- The ten-minute limits in real time. Clients that paused for 590 s before their first line, between lines, within a line or before reading lost nothing, and nor did one that read 1 KB a second. Those that paused for 610 s and 640 s were closed.
+- SIGTERM, SIGINT and SIGKILL with idle, stalled and slow clients, a restart, a port in use, and a full server, which kept its earlier client. A bad line after 1 MB of unread answers lost none of them.
+- The fullest phone on the costliest radio, 3,000,000 rounds with bodies (5 s), 300,000 repeats begun and stopped (2 s), a day of 100 repeats in one-second steps (4 s), and 200 MB of blank lines (22 s). The server stayed under 6 MB.
+- README.md's example as it's written, and its advice to set `linger` longer than the called jobs take, which changed no answer in 20,000 sessions of plain calls.
+
+### For the owner to decide
+These are besides the four above, which are still open. Each follows README.md and NOTES.md, and each could hurt a user. The figures are for the default radio, with no limit.
+
+1. **A reply that's about to leave still counts at its booking, so a call can be refused, or an urgent reply delayed, for a time when the link will be free.** Send `call a j 50000 100 urgent` and `call b j 0 16000000 70000`. The reply to b leaves at 0 as soon as the clock is moved, but until then it's booked after a's.
+   - Next, `call c j 55000 100 60000` gets `refused too_soon shortest_wait=66002`, though the link is unused from 50001 on.
+   - Or next, `call c j 55000 100 urgent` is promised 66002. After `call d j 54999 10000000 600000` and `finish`, it has waited 10 s behind d's reply, which could have waited nine minutes.
+
+   With `advance 0` after b's call, the first is accepted and the second leaves at once. You've decided that bookings aren't reordered and that promises aren't moved up, but README.md expects such refusals only "on a crowded link". Should a reply that can leave now go before the next call is judged?
+2. **One app's urgent repeat can shut out every other app,** if its reply takes longer on the air than its period. No round is skipped as `too_soon`, since each is promised a later time. After `repeat video j 0 2000000 urgent 1000` and `advance 60000`, `call chat send 0 100 urgent` is promised 62 s later, and `call maps tile 0 100 30000` is refused. After `advance 2000000` more, chat's call gets `refused too_many_calls`. Should such a repeat be refused, or its rounds be skipped?
+3. **Holding can cost more than the 24% in NOTES.md.** `call a j 14000 100 urgent`, `call b j 0 16000000 46000`, `advance 9000` and `call c j 8000 100 urgent` cost 54.5 J against 38.5 J, or 42% more, since b waits for both urgent replies with the radio idle. The report shows the loss. That was the worst that a search over two or three calls found, and with replies of up to 2 KB it found none over 0.01%.
+4. **One mistyped command loses the phone.** `Report`, `# a comment`, a byte order mark or a name in Latin-1 gets `error not a command`, and the connection closes with its waiting calls and both bills. The same name in UTF-8 only gets the usage. Should a connection that has had a call accepted stay open?
