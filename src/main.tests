@@ -948,3 +948,46 @@ test "a limit lets thirty busy apps save most of their energy, however the hour 
     expect whole[whole.size - 2].starts_with("radio immediate ")
   })
 }
+
+test "once a call is accepted, a line that isn't a command loses nothing" with scenarios {
+  expect_dialog("""
+    > call a j 30000 1000 60000
+    accepted 1 deadline=60000
+    > Report
+    error not a command
+    > # a comment
+    error not a command
+    > finish
+    reply 1 a j bytes=1000 sent=59999 arrives=60000 held=29999 why=deadline
+    now 60000
+    > Report
+    error not a command
+    > advance 1
+    now 60001
+    """)
+}
+
+test "once a repeat is accepted, only a line that's too long closes the connection" with scenarios {
+  with_server(() => {
+    expect send("a", "repeat a j 30000 1000 60000 90000") == "accepted 1 deadline=60000"
+
+    not_text = write_bytes("a", concat(["call caf", [0xe9], " j 0 1 9\n"]), 1s)
+    expect not_text.bytes() == "error not a command\n" and not not_text.is_closed()
+    for line in ["GET / HTTP/1.1", "x".repeat(256)] {
+      expect send("a", "{line}\nadvance 0") == "error not a command\nnow 0"
+    }
+
+    long = write_bytes("a", "{"x".repeat(257)}\n", 1s)
+    expect long.bytes() == "error line too long\n" and long.is_closed()
+  })
+}
+
+test "if no call was accepted, a line that isn't a command still closes the connection"
+    with scenarios {
+  with_server(() => {
+    expect send("a", "bodies off\nlinger 5\nadvance 1\ncall a j 9 1 1")
+      == "ok\nok\nnow 1\nrefused too_soon shortest_wait=10"
+    slip = write_bytes("a", "Report\nadvance 1\n", 1s)
+    expect slip.bytes() == "error not a command\n" and slip.is_closed()
+  })
+}
