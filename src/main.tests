@@ -991,3 +991,33 @@ test "if no call was accepted, a line that isn't a command still closes the conn
     expect slip.bytes() == "error not a command\n" and slip.is_closed()
   })
 }
+
+type Slip = List<u8> where it.size <= 256
+
+const command_names: List<Text> = [
+  "call", "repeat", "stop", "advance", "finish", "report", "radio", "linger", "bodies",
+]
+
+// Any bytes will do, so long as they make one line that's neither blank nor a command.
+fn as_bad_line(slip: Slip) -> List<u8> {
+  line = slip.filter(byte => byte != '\n')
+  name = line.words().first() else return copy "?".bytes
+  if command_names.any(each => name == each) { line.upper_ascii() } else { line }
+}
+
+test "after the first accepted call, a bad line anywhere in a session changes no other answer" (
+  script: PollingScript,
+  slips: [Slip; 3],
+) with scenarios {
+  with_server(() => {
+    var has_call = false
+    for i, Exchange { line, answer } in script.exchanges() {
+      expect send("a", line) == answer
+      has_call = has_call or answer.starts_with("accepted ")
+      if not has_call { continue }
+
+      response = write_bytes("a", concat([as_bad_line(slips[i % slips.size]), "\n"]), 1s)
+      expect response.bytes() == "error not a command\n" and not response.is_closed()
+    }
+  })
+}
