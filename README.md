@@ -74,8 +74,9 @@ A command that can't be carried out changes nothing, and gets one of these:
 - `refused too_many_rounds`: one `advance` can start 10,000 rounds, accepted or skipped. `past_end_of_clock` comes first.
 - `refused radio_in_use`: a call has already been accepted.
 - `error usage: …`: an argument is wrong. A name has up to 32 ASCII letters, digits, `_`, `-` or `.`, and a reply up to 16 MiB. A radio's numbers go up to 10 J, 100 W, 100 W, an hour and 10 MB a millisecond, and its speed is at least 1. So is a period.
+- `error not a command`: the line doesn't begin with a command, or isn't UTF-8. If no `call` or `repeat` has been accepted yet, the connection is then closed.
 
-The connection is closed after a line that isn't a command or is over 256 bytes, and after ten minutes of silence or of not reading what the server is trying to send. Blank lines are ignored.
+The connection is also closed after a line of over 256 bytes, and after ten minutes of silence or of not reading what the server is trying to send. Blank lines are ignored.
 
 ## Repeats
 Every call wakes the radio, so an app that polls should ask once, with `repeat`. Its later rounds start on the server, during `advance`, and starting one doesn't use the radio in either bill. Otherwise a round is just the call that could have been sent at that moment, and rounds may overlap. Until it starts, it has no booking and no effect on any reply.

@@ -342,7 +342,7 @@ test "a blank line is ignored" with scenarios {
   })
 }
 
-test "a line that isn't a command, or is too long, closes the connection" with scenarios {
+test "a first line that isn't a command, or is too long, closes the connection" with scenarios {
   with_server(() => {
     unknown = write_bytes("a", "hello\nadvance 1\n", 1s)
     expect unknown.bytes() == "error not a command\n" and unknown.is_closed()

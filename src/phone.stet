@@ -91,6 +91,8 @@ pub fn Phone.new(radio: Radio) -> Phone {
   Phone { radio, meter: Meter.new(radio), baseline: Baseline.new(radio) }
 }
 
+pub fn Phone.has_accepted_call(self) -> Bool { @accepted_count > 0 }
+
 // The promises and the bills depend on the radio, so it can't change once a call is accepted.
 pub fn Phone.set_radio(edit self, radio: Radio) {
   claim succeeds == (old @accepted).is_empty()
@@ -102,7 +104,7 @@ pub fn Phone.set_radio(edit self, radio: Radio) {
 
   claim @linger == old @linger
 
-  if @accepted_count > 0 { fail Refusal.radio_in_use }
+  if @has_accepted_call() { fail Refusal.radio_in_use }
   @radio = radio
   @meter = Meter.new(radio)
   @baseline = Baseline.new(radio)

@@ -33,8 +33,12 @@ pub fn handle_connection(edit connection: listener.Connection) {
     if line.trim().is_empty() { continue }
     run_command(edit connection, edit session, command.parse(line)) catch e {
       match e {
-        // The client may be speaking some other protocol, so close the connection.
-        BadLine(:not_a_command) => return connection.send("error not a command\n")
+        BadLine(:not_a_command) => {
+          connection.send("error not a command\n")
+
+          // A client with no call to lose may be speaking some other protocol, so it's closed.
+          if not session.phone.has_accepted_call() { return }
+        }
         BadLine(:usage(usage)) => connection.send("error usage: {usage}\n")
         Refusal(refusal) => connection.send(answer.refused(refusal))
         listener.EndReason(reason) => fail reason
