@@ -1021,3 +1021,48 @@ test "after the first accepted call, a bad line anywhere in a session changes no
     }
   })
 }
+
+test "repeats may fill the link exactly, and a stopped one frees its load" with scenarios {
+  expect_dialog("""
+    > repeat video j 0 2000000 urgent 1000
+    refused too_much_traffic
+    > radio 300000 1700 1000 10000 1000
+    ok
+    > repeat video j 0 600000 urgent 1000
+    accepted 1 deadline=600
+    > repeat pod j 0 401000 1 1000
+    refused too_much_traffic
+    > repeat pod j 0 400000 5000 1000
+    accepted 2 deadline=5000
+    > repeat pod j 0 400000 5000 1000
+    refused already_repeating
+    > repeat mail j 0 0 5000 100000000000
+    refused too_much_traffic
+    > stop pod j
+    ok
+    > repeat mail j 0 0 5000 100000000000
+    accepted 3 deadline=5000
+    """)
+}
+
+test "each repeat's load is rounded up, and finish frees them all" with scenarios {
+  with_server(() => {
+    for job in ["j", "k"] {
+      expect send("a", "repeat a {job} 0 1 9 3").starts_with("accepted ")
+    }
+
+    expect send("a", "repeat a l 0 1 9 3") == "refused too_much_traffic"
+    _ = send("a", "finish")
+    expect send("a", "repeat a l 0 1 9 1") == "accepted 3 deadline=11"
+  })
+}
+
+test "too many repeats are refused as that, whatever their load" with scenarios {
+  with_server(() => {
+    for i in 1..=100 {
+      expect send("a", "repeat a j{i} 0 1 1000 100") == "accepted {i} deadline=1000"
+    }
+
+    expect send("a", "repeat a j101 0 1 1000 100") == "refused too_many_repeats"
+  })
+}
