@@ -84,6 +84,9 @@ pub type Phone {
   claim @repeats.size <= max_repeats and have_own_names(@repeats)
   claim every each in @repeats { has_app(@accepted, each.request.app) }
 
+  // The running repeats never need more than the link can carry.
+  claim every span: Millis { air_time_needed(@repeats, span, @radio) <= span }
+
 pub fn Phone.new(radio: Radio) -> Phone {
   claim result.radio == radio and result.now == 0 and result.accepted.is_empty()
   claim result.repeats.is_empty() and result.phone_uses.is_empty() and result.linger is none

@@ -82,6 +82,8 @@ pub fn PhoneModel.call(edit self, ask: Ask) -> Outcome { @start(ask, :call) }
 
 pub fn PhoneModel.repeat(edit self, ask: Ask, period: Int) -> Outcome {
   if @is_repeating(ask.app, ask.name) { return :refused("already_repeating") }
+  loads = @repeats.map(each => @load(each.ask, each.period)) + [@load(ask, period)]
+  if loads.sum() > 1_000_000 { return :refused("too_much_traffic") }
   outcome = @start(ask, :first_round)
   if outcome is :accepted(_) { @repeats.push(Repeating { ask, began: @now, period }) }
   outcome
@@ -98,13 +100,22 @@ fn PhoneModel.is_repeating(self, app: Str, name: Str) -> Bool {
   @repeats.any(each => each.ask.app == app and each.ask.name == name)
 }
 
+fn PhoneModel.load(self, ask: Ask, period: Int) -> Int {
+  (@air_time(ask) * 1_000_000 + period - 1) / period
+}
+
+fn PhoneModel.air_time(self, ask: Ask) -> Int {
+  var air_ms = 1
+  while air_ms * @radio.bytes_per_ms < ask.size { air_ms += 1 }
+
+  air_ms
+}
+
 type Kind = call | first_round | later_round
 
 fn PhoneModel.start(edit self, ask: Ask, kind: Kind) -> Outcome {
   Ask { app, name, work_ms, size, wait } = ask
-  var air_ms = 1
-  while air_ms * @radio.bytes_per_ms < size { air_ms += 1 }
-
+  air_ms = @air_time(ask)
   var job = Job {
     id: @accepted.size + 1,
     app,

@@ -172,6 +172,11 @@ spec fn have_own_names(repeats: [Repeat]) -> Bool {
   }
 }
 
+// Returns the air time of one round for each whole period in `span`.
+spec fn air_time_needed(repeats: [Repeat], span: Int, radio: Radio) -> Int {
+  repeats.sum(each => span / each.period * radio.air_time(each.request.size))
+}
+
 spec fn due_at(repeats: [Repeat], time: Int) -> [Request] {
   repeats.filter(each => each.due == time).map(each => each.request)
 }
