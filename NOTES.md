@@ -15,6 +15,7 @@
 9. No reply leaves with `why=awake` once the `linger` limit has passed.
 10. `linger` is no use of the radio, and the bill for sending at once takes no notice of the limit.
 11. If I never set a limit, no reply is held for one.
+12. The running repeats never need more than the link can carry.
 
 ## Decided by the owner
 - **A call wakes the radio,** since it comes from the phone. So do `repeat` and `stop`, but a later round doesn't. A called job that ends within the radio's idle time has little to save, and the savings come from longer jobs and later rounds.

@@ -69,7 +69,8 @@ A command that can't be carried out changes nothing, and gets one of these:
 - `refused too_soon shortest_wait=MS`: the job, its air time and the earlier promises don't leave room. The server keeps its bookings in their order, so on a crowded link it may refuse a call that a reshuffle could fit.
 - `refused too_many_calls` or `too_many_apps`: a phone can have 1,000 calls waiting, and 1,000 apps.
 - `refused past_end_of_clock`: the clock ends at 100,000,000,000 ms, which is about three years.
-- `refused already_repeating`, or else `too_many_repeats`: an APP and JOB can have one repeat, and a phone 100. These come before a call's refusals.
+- `refused already_repeating`, or else `too_many_repeats`: an APP and JOB can have one repeat, and a phone 100.
+- `refused too_much_traffic`: the loads of this repeat and the running ones add up to more than 1,000,000, which is the whole link. A load is the reply's air time × 1,000,000 ÷ the period, rounded up. This comes after the two above, and all three before a call's refusals.
 - `refused not_repeating`: there's no such repeat to stop.
 - `refused too_many_rounds`: one `advance` can start 10,000 rounds, accepted or skipped. `past_end_of_clock` comes first.
 - `refused radio_in_use`: a call has already been accepted.

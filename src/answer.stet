@@ -27,6 +27,7 @@ fn explanation(refusal: Refusal) -> Text {
     :past_end_of_clock => "past_end_of_clock"
     :already_repeating => "already_repeating"
     :too_many_repeats => "too_many_repeats"
+    :too_much_traffic => "too_much_traffic"
     :too_many_rounds => "too_many_rounds"
     :not_repeating => "not_repeating"
   }

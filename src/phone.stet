@@ -27,6 +27,7 @@ pub type Refusal =
   | radio_in_use
   | already_repeating
   | too_many_repeats
+  | too_much_traffic
   | too_many_rounds
   | not_repeating
 

@@ -4,6 +4,9 @@ part of phone
 pub const max_repeats = 100
 pub const max_rounds_per_advance = 10_000
 
+// A repeat's load is the part of the link's time that it needs, in millionths.
+const max_load = 1_000_000
+
 pub type Period = Int where 1 <= it <= end_of_clock
 
 // When a repeat's next round starts, which may be up to a period past the end of the clock.
@@ -24,6 +27,7 @@ pub fn Phone.repeat(edit self, request: Request, period: Period) -> Call {
   claim succeeds
     == (not is_repeating(old @repeats, request.app, request.job)
       and (old @repeats).size < max_repeats
+      and total_load(old @repeats, @radio) + load(request, period, @radio) <= max_load
       and (old self).can_promise(request))
   claim if fails { identical(self, old self) }
   claim if fails :too_soon(shortest_wait) { @names_shortest_wait(request, shortest_wait) }
@@ -41,9 +45,21 @@ pub fn Phone.repeat(edit self, request: Request, period: Period) -> Call {
   }
 
   if @repeats.size >= max_repeats { fail Refusal.too_many_repeats }
+  if total_load(@repeats, @radio) + load(request, period, @radio) > max_load {
+    fail Refusal.too_much_traffic
+  }
+
   call = @accept(request, is_round: true)
   @repeats.push(Repeat { request, period, due: @now + period })
   call
+}
+
+fn total_load(repeats: [Repeat], radio: Radio) -> Int {
+  repeats.sum(each => load(each.request, each.period, radio))
+}
+
+fn load(request: Request, period: Period, radio: Radio) -> Int {
+  (radio.air_time(request.size) * max_load).ceil_div(period)
 }
 
 // Ends a repeat. Its rounds that were accepted are still answered.
