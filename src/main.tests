@@ -1066,3 +1066,47 @@ test "too many repeats are refused as that, whatever their load" with scenarios 
     expect send("a", "repeat a j101 0 1 1000 100") == "refused too_many_repeats"
   })
 }
+
+test "a reply follows an urgent one that it would delay, but may arrive just as that job finishes"
+    with scenarios {
+  expect_dialog("""
+    > call a j 50000 100 urgent
+    accepted 1 deadline=50001
+    > call b j 0 16000000 70000
+    accepted 2 deadline=70000
+    > call c j 55000 100 urgent
+    accepted 3 deadline=66002
+    > call d j 54999 10000000 600000
+    accepted 4 deadline=600000
+    > call e j 54999 1000 600000
+    accepted 5 deadline=600000
+    > finish
+    reply 2 b j bytes=16000000 sent=0 arrives=16000 held=0 why=burst
+    reply 1 a j bytes=100 sent=50000 arrives=50001 held=0 why=urgent
+    reply 5 e j bytes=1000 sent=54999 arrives=55000 held=0 why=awake
+    reply 3 c j bytes=100 sent=55000 arrives=55001 held=0 why=urgent
+    reply 4 d j bytes=10000000 sent=55001 arrives=65001 held=2 why=burst
+    now 65001
+    """)
+}
+
+test "a reply that would be late if it followed an urgent one goes ahead of it" with scenarios {
+  expect_dialog("""
+    > call a j 50000 100 urgent
+    accepted 1 deadline=50001
+    > call b j 0 16000000 70000
+    accepted 2 deadline=70000
+    > call c j 55000 100 urgent
+    accepted 3 deadline=66002
+    > advance 0
+    reply 2 b j bytes=16000000 sent=0 arrives=16000 held=0 why=burst
+    now 0
+    > call d j 52000 10000000 62500
+    accepted 4 deadline=62500
+    > finish
+    reply 1 a j bytes=100 sent=50000 arrives=50001 held=0 why=urgent
+    reply 4 d j bytes=10000000 sent=52000 arrives=62000 held=0 why=awake
+    reply 3 c j bytes=100 sent=62000 arrives=62001 held=7000 why=urgent
+    now 62001
+    """)
+}

@@ -65,3 +65,8 @@ test "a reply that's in an urgent one's way isn't held" {
 test "a reply doesn't use an awake radio if that would make another late" {
   expect first_to_leave([patient(0, 50, 1000), patient(40, 10, 50)]) == (2, 40, :awake)
 }
+
+test "a reply doesn't join a burst if it would delay an urgent one that it can follow" {
+  expect first_to_leave([patient(0, 10, 1000), urgent(9, 10, 100)]) == (2, 9, :urgent)
+  expect first_to_leave([patient(0, 10, 1000), urgent(10, 10, 100)]) == (1, 0, :burst)
+}
