@@ -191,7 +191,7 @@ fn PhoneModel.choose(self) -> (Int, Text)? {
   last_used = @last_used()
   sleeps_at = last_used + @radio.tail_ms
   for place, job in @waiting {
-    if not @can_leave(place) or @now > sleeps_at { continue }
+    if not @can_leave(place) or @would_delay_urgent(job) or @now > sleeps_at { continue }
     if @now == last_used { return (place, "burst") }
     if @linger is some(limit) and @now - max(@reply_woke_at, @phone_used_at) > limit { continue }
 
@@ -210,7 +210,18 @@ fn PhoneModel.choose(self) -> (Int, Text)? {
 }
 
 // A reply may leave if all the others can follow it in time.
-fn PhoneModel.can_leave(self, place: Int) -> Bool {
+fn PhoneModel.can_leave(self, place: Int) -> Bool { @can_leave_at(place, @now) }
+
+fn PhoneModel.can_leave_at(self, place: Int, time: Int) -> Bool {
   job = @waiting[place]
-  job.ready <= @now and are_in_time(@waiting[..place] + @waiting[place + 1..], @now + job.air_ms)
+  job.ready <= time and are_in_time(@waiting[..place] + @waiting[place + 1..], time + job.air_ms)
+}
+
+fn PhoneModel.would_delay_urgent(self, job: Job) -> Bool {
+  for place, other in @waiting {
+    finishes_meanwhile = @now < other.ready < @now + job.air_ms
+    if other.is_urgent and finishes_meanwhile and @can_leave_at(place, other.ready) { return true }
+  }
+
+  false
 }

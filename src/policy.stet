@@ -12,6 +12,9 @@ pub table Reason | rank: Int {
   deadline       | 3  // It can't be held any longer.
 }
 
+// Whether a reply that leaves for this reason could have been held instead.
+pub spec fn Reason.could_be_held(self) -> Bool { self is not :urgent | :before_urgent | :deadline }
+
 pub data Departure { position: Size, start: Int, reason: Reason }
 
 // `last_used` is when the radio last carried a call, or finished a reply. `linger_until` is the
@@ -33,6 +36,10 @@ pub fn next_departure(
 
   claim if result is some(next) {
     every i in 0..timetable.calls.size { does_not_hold_if_urgent(timetable, next, i) }
+  }
+
+  claim if result is some(next) and next.reason.could_be_held() {
+    not delays_urgent(timetable, next.position, next.start)
   }
 
   claim if result is some(next) and next.reason is :awake and linger_until is some(limit) {
@@ -106,6 +113,16 @@ pub spec fn does_not_hold_if_urgent(timetable: Timetable, next: Departure, posit
     next.start < soonest or (next.start == soonest and next.reason is :urgent)
   } else {
     next.start <= max(soonest, timetable.calls[0].ready)
+  }
+}
+
+// Whether this reply, if it left at `start`, would be on the air as an urgent job finishes whose
+// reply could have left just then.
+pub spec fn delays_urgent(timetable: Timetable, position: Int, start: Int) -> Bool {
+  0 <= position < timetable.calls.size and any i, urgent in timetable.calls {
+    urgent.is_urgent
+      and start < urgent.ready < start + timetable.calls[position].air_ms
+      and timetable.can_send(i, urgent.ready)
   }
 }
 

@@ -96,6 +96,25 @@ spec fn has_left_by(replies: [Reply], call: Call, time: Int) -> Bool {
 
 spec fn Reply.is_on_air(self, time: Int) -> Bool { @start <= time < @start + @call.air_ms }
 
+// No reply that could have been held got in the way of an urgent one that all could have followed.
+spec fn delays_no_urgent_reply(before: Timetable, replies: [Reply]) -> Bool {
+  every i, reply in replies {
+    if reply.reason.could_be_held() {
+      not would_delay_urgent(waiting_at(before, replies[..i], reply.start), reply.call, reply.start)
+    }
+  }
+}
+
+// Whether `call`, if it left at `time`, would be on the air as an urgent job finishes whose reply
+// all the others could follow in time.
+spec fn would_delay_urgent(waiting: [Call], call: Call, time: Int) -> Bool {
+  any urgent in waiting {
+    urgent.is_urgent
+      and time < urgent.ready < time + call.air_ms
+      and not would_make_late(waiting, urgent, urgent.ready)
+  }
+}
+
 // Each reply's reason is true. So one that isn't urgent never wakes the radio, unless its booking
 // has come or is in an urgent reply's way. `last_used` is from before the first of them left.
 spec fn gives_true_reasons(
