@@ -16,6 +16,7 @@
 10. `linger` is no use of the radio, and the bill for sending at once takes no notice of the limit.
 11. If I never set a limit, no reply is held for one.
 12. The running repeats never need more than the link can carry.
+13. A reply that could be held never starts ahead of my accepted urgent one and delays it, if all could follow mine in time.
 
 ## Decided by the owner
 - **A call wakes the radio,** since it comes from the phone. So do `repeat` and `stop`, but a later round doesn't. A called job that ends within the radio's idle time has little to save, and the savings come from longer jobs and later rounds.
@@ -23,7 +24,7 @@
 - **The client moves the simulated clock,** and each connection has its own. The same lines always get the same answers, and a day takes no time to replay.
 - **An urgent reply never breaks an earlier promise, or interrupts another reply.** It's promised the first time at which the link can carry it whole, and nothing accepted later can delay that. So an urgent call that comes just as held replies run out of time waits behind them.
 - **The server doesn't reorder its bookings to fit a call,** since no quick method always finds the best order. On a crowded link, that can cost a refusal or a later urgent promise. After `call a j 50000 100 urgent` and `call b j 20000 16000000 66500`, the reply to `call c j 55000 100 urgent` waits 11 s behind b's, which could have left at 20000.
-- **An urgent reply's promise isn't moved up when the link clears.** The reply leaves early if it can, but only the promised time is kept free. So another reply may start just before the urgent job finishes, and keep it waiting, though it had time to follow.
+- **An urgent reply's promise isn't moved up when the link clears.** The reply leaves early if it can, and one that could be held makes way for it. But only the promised time is kept free, so a later call that can't follow it may still keep it waiting.
 - **Holding replies may cost more energy than sending them at once,** and the report shows the loss. `call a j 1000 16000000 600000` and `call b j 10500 1 600000` cost 24% more, since a is held for b, and sending it would have kept the radio awake until b finished.
 - **The apps in a burst pay for its wakeup and the idle time after it,** in equal parts. Each app pays for its own time on the air.
 - **Waking the radio takes energy, but no time.** The server knows when it will send, so it's taken to page the phone that much earlier.

@@ -98,6 +98,8 @@ The link carries one whole reply at a time. Each accepted call gets a booking on
 - `before_urgent`: it's first in line, and a finished urgent reply can't go ahead without making some reply late.
 - `deadline`: it can't be held any longer, with the bookings kept in their order.
 
+A reply doesn't start as `burst` or `awake` if a waiting urgent call's job would finish while it's on the air, and that urgent reply could leave just then with all the others following in time, in their order. It may arrive just as that job finishes.
+
 An app pays for its own time on the air. The apps in a burst, whether they called, stopped a repeat or were answered, pay equal parts of the wakeup before it and the idle time after it. The timing is a rule of thumb and not an optimum, so a saving can be negative, as when a large reply is held that could have filled idle time.
 
 ## Letting the radio sleep

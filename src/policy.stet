@@ -46,16 +46,17 @@ pub fn next_departure(
     next.start <= limit
   }
 
-  // A burst doesn't end while a finished reply could join it.
+  // A burst doesn't end while a finished reply could join it and delay no urgent one.
   claim if result is some(next) {
     every i in 0..timetable.calls.size {
-      if timetable.can_send(i, last_used) { next.start == last_used }
+      if is_free_to_leave(timetable, i, last_used) { next.start == last_used }
     }
   }
 
   first = try timetable.calls.first()
   company_at = first_ready_after(timetable.calls, last_used + radio.tail_ms)
   last_chances = timetable.last_chances()
+  urgent_at = first_prompt_urgent(timetable, last_chances)
   var next = Departure { position: 0, start: timetable.starts[0], reason: :deadline }
   for position, call in timetable.calls {
     // An urgent reply goes out of turn only as :urgent.
@@ -64,6 +65,7 @@ pub fn next_departure(
       or not timetable.calls[next.position].is_urgent
 
     start = max(timetable.free_at, call.ready)
+    if not call.is_urgent and urgent_at is some(time) and start + call.air_ms > time { continue }
     has_company = company_at is some(time) and time <= timetable.starts[position]
     reason = reason_to_leave(call, start - last_used, has_company, radio) else continue
     if reason is :awake and linger_until is some(limit) and start > limit { continue }
@@ -116,6 +118,10 @@ pub spec fn does_not_hold_if_urgent(timetable: Timetable, next: Departure, posit
   }
 }
 
+pub spec fn is_free_to_leave(timetable: Timetable, position: Int, start: Int) -> Bool {
+  timetable.can_send(position, start) and not delays_urgent(timetable, position, start)
+}
+
 // Whether this reply, if it left at `start`, would be on the air as an urgent job finishes whose
 // reply could have left just then.
 pub spec fn delays_urgent(timetable: Timetable, position: Int, start: Int) -> Bool {
@@ -132,6 +138,19 @@ fn Departure.precedes(self, other: Departure) -> Bool {
 
 fn first_ready_after(calls: [Call], time: Int) -> Millis? {
   calls.filter_map(call => if call.ready > time { call.ready } else { none }).min()
+}
+
+// Returns the first moment at which an urgent reply can leave just as its job finishes. Its promise
+// may be later, so its booking doesn't keep the link free for it then.
+fn first_prompt_urgent(timetable: Timetable, last_chances: [Int]) -> Millis? {
+  var first: Millis? = none
+  for position, call in timetable.calls {
+    if call.is_urgent and timetable.free_at <= call.ready <= last_chances[position] {
+      first = min(first else call.ready, call.ready)
+    }
+  }
+
+  first
 }
 
 // Returns why a finished reply should leave after the radio has been unused for `idle_ms`, or none
