@@ -211,6 +211,7 @@ fn Phone.wait_until(edit self, time: Millis) -> List<Reply> {
   claim every reply in result { reply.start <= @now }
   claim @sent == old @sent + result and @accepted == old @accepted
   claim holds_no_urgent_reply(old @timetable, result, @now + 1)
+  claim holds_none_while_full(old @timetable, result, @now + 1)
   claim delays_no_urgent_reply(old @timetable, result)
   claim gives_true_reasons(old @timetable, result, old @last_used, @radio)
   claim keep_to_limit(old @meter.bill.history, result, @linger, @radio)
@@ -228,6 +229,7 @@ pub fn Phone.finish(edit self) -> List<Reply> {
   claim sends(old @timetable, result, @timetable) and @timetable.calls.is_empty()
   claim @sent == old @sent + result and @accepted == old @accepted
   claim holds_no_urgent_reply(old @timetable, result, @now + 1)
+  claim holds_none_while_full(old @timetable, result, @now + 1)
   claim delays_no_urgent_reply(old @timetable, result)
   claim gives_true_reasons(old @timetable, result, old @last_used, @radio)
   claim keep_to_limit(old @meter.bill.history, result, @linger, @radio)
@@ -285,6 +287,7 @@ fn Phone.send_until(edit self, time: Millis) -> List<Reply> {
   claim every reply in result { reply.start <= time }
   claim @sent == old @sent + result and @accepted == old @accepted
   claim holds_no_urgent_reply(old @timetable, result, time + 1)
+  claim holds_none_while_full(old @timetable, result, time + 1)
   claim delays_no_urgent_reply(old @timetable, result)
   claim gives_true_reasons(old @timetable, result, old @last_used, @radio)
   claim keep_to_limit(old @meter.bill.history, result, @linger, @radio)

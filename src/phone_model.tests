@@ -34,6 +34,7 @@ pub data PhoneModel {
   now: Int = 0,
   accepted: List<Job> = [],
   waiting: List<Job> = [],  // in the order of their bookings
+  unfinished: Int = 0,      // other waiting calls, whose jobs outlast the session
   sent: List<Sent> = [],
   radio_uses: List<Use> = [],
   all_at_once: List<Use> = [],  // the uses as they'd be if each reply went as its job finished
@@ -206,6 +207,11 @@ fn PhoneModel.choose(self) -> (Int, Text)? {
   is_urgent_waiting = @waiting.any(job => job.is_urgent and job.ready <= @now)
   if is_urgent_waiting and @can_leave(0) { return (0, "before_urgent") }
   if not are_in_time(@waiting, @now + 1) { return (0, "deadline") }
+  for place, job in @waiting {
+    if not @can_leave(place) or @would_delay_urgent(job) { continue }
+    if @waiting.size + @unfinished >= 900 { return (place, "full") }
+  }
+
   none
 }
 

@@ -3,6 +3,9 @@ import ./clock { Millis }
 import ./radio { Radio }
 import ./timetable { Call, Timetable }
 
+// With this many calls waiting, no reply is held, so that there's room for more calls.
+pub const full_at = 900
+
 // Why a reply leaves when it does. If several could leave at once, the lowest rank goes.
 pub table Reason | rank: Int {
   urgent         | 0
@@ -51,6 +54,10 @@ pub fn next_departure(
     every i in 0..timetable.calls.size {
       if is_free_to_leave(timetable, i, last_used) { next.start == last_used }
     }
+  }
+
+  claim if result is some(next) and timetable.calls.size >= full_at {
+    every i in 0..timetable.calls.size { does_not_hold(timetable, next, i) }
   }
 
   first = try timetable.calls.first()
@@ -116,6 +123,11 @@ pub spec fn does_not_hold_if_urgent(timetable: Timetable, next: Departure, posit
   } else {
     next.start <= max(soonest, timetable.calls[0].ready)
   }
+}
+
+// Whether the link is never left unused while this reply is free to leave.
+pub spec fn does_not_hold(timetable: Timetable, next: Departure, position: Int) -> Bool {
+  every time in timetable.free_at..next.start { not is_free_to_leave(timetable, position, time) }
 }
 
 pub spec fn is_free_to_leave(timetable: Timetable, position: Int, start: Int) -> Bool {

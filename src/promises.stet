@@ -84,10 +84,10 @@ spec fn waiting_at(before: Timetable, replies: [Reply], time: Int) -> [Call] {
   before.calls.filter(call => not has_left_by(replies, call, time - 1))
 }
 
-// Whether one of the others would miss its deadline if they followed `urgent`, which left at
+// Whether one of the others would miss its deadline if they followed `first`, which left at
 // `time`.
-spec fn would_make_late(waiting: [Call], urgent: Call, time: Int) -> Bool {
-  not timetable.can_follow(waiting.filter(call => call.id != urgent.id), time + urgent.air_ms)
+spec fn would_make_late(waiting: [Call], first: Call, time: Int) -> Bool {
+  not timetable.can_follow(waiting.filter(call => call.id != first.id), time + first.air_ms)
 }
 
 spec fn has_left_by(replies: [Reply], call: Call, time: Int) -> Bool {
@@ -112,6 +112,22 @@ spec fn would_delay_urgent(waiting: [Call], call: Call, time: Int) -> Bool {
     urgent.is_urgent
       and time < urgent.ready < time + call.air_ms
       and not would_make_late(waiting, urgent, urgent.ready)
+  }
+}
+
+// Until `end`, no finished reply was held for company or for a limit while the phone was full.
+spec fn holds_none_while_full(before: Timetable, replies: [Reply], end: Int) -> Bool {
+  every time in before.free_at..end {
+    any reply in replies { reply.is_on_air(time) }
+      or may_leave_link_unused(waiting_at(before, replies, time), time)
+  }
+}
+
+spec fn may_leave_link_unused(waiting: [Call], time: Int) -> Bool {
+  waiting.size < policy.full_at or every call in waiting {
+    time < call.ready
+      or would_make_late(waiting, call, time)
+      or would_delay_urgent(waiting, call, time)
   }
 }
 

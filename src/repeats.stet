@@ -121,6 +121,7 @@ pub fn Phone.advance_toward(edit self, end: Millis) -> Leg {
   claim take_turns(result.replies, old @timetable.free_at, @timetable.free_at)
   claim every reply in result.replies { reply.start <= @now }
   claim holds_no_urgent_reply(old @timetable, result.replies, @now + 1)
+  claim holds_none_while_full(old @timetable, result.replies, @now + 1)
   claim delays_no_urgent_reply(old @timetable, result.replies)
   claim gives_true_reasons(old @timetable, result.replies, old @last_used, @radio)
   claim keep_to_limit(old @meter.bill.history, result.replies, old @linger, @radio)

@@ -46,8 +46,13 @@ fn Session.receive(edit self, replies: [Reply]) {
   }
 }
 
-fn play(steps: [Step], radio: Radio, ticks_by_one: Bool = false) -> Session {
+// The phone first accepts `unfinished` calls, whose jobs outlast the steps.
+fn play(steps: [Step], radio: Radio, ticks_by_one: Bool = false, unfinished: Int = 0) -> Session {
   var phone = Phone.new(radio), session = Session { report: phone.report() }
+  for _ in 0..unfinished {
+    _ = phone.accept(Request { app: "slow", job: "job", work_ms: 1 << 30, size: 0, wait: :urgent })
+  }
+
   for step in steps {
     request = match step {
       :call(app, work_ms, size, wait) => Request {
@@ -136,8 +141,8 @@ test "an urgent reply waits only for the link" (steps: List<Step>, tail: TailMs)
 }
 
 // Each reply's id, when it leaves and why.
-fn modeled_departures(steps: [Step], radio: Radio) -> List<(Int, Int, Text)> {
-  var model = PhoneModel { radio }
+fn modeled_departures(steps: [Step], radio: Radio, unfinished: Int = 0) -> List<(Int, Int, Text)> {
+  var model = PhoneModel { radio, unfinished }
   for step in steps {
     match step {
       :call(app, work_ms, size, wait) =>
@@ -163,6 +168,25 @@ test "each reply leaves when a plain phone would send it, and for the same reaso
   replies = play(steps, radio).replies
   expect replies.map(reply => (reply.call.id, Int(reply.start), Text(reply.reason.name)))
     == modeled_departures(steps, radio)
+}
+
+// There are too few steps to reach the limit on waiting calls.
+type FewSteps = List<Step> where it.size <= 100
+type Room = Int where 0 <= it <= 5
+
+test "each reply leaves when a plain phone would send it, with about 900 calls waiting" (
+  drawn: FewSteps,
+  tail: TailMs,
+  wake_uj: Short,
+  room: Room,
+) {
+  radio = Radio { ..radio_with(tail), wake_uj }
+  unfinished = 900 - room
+  steps = drawn.map(step => if step is :finish { Step.advance(40) } else { step })
+  replies =
+    play(steps, radio, unfinished: unfinished).replies.filter(each => each.call.app != "slow")
+  expect replies.map(each => (each.call.id - unfinished, Int(each.start), Text(each.reason.name)))
+    == modeled_departures(steps, radio, unfinished)
 }
 
 fn expect_agreement(bill: Bill, model: BillModel) {
