@@ -17,6 +17,7 @@
 11. If I never set a limit, no reply is held for one.
 12. The running repeats never need more than the link can carry.
 13. A reply that could be held never starts ahead of my accepted urgent one and delays it, if all could follow mine in time.
+14. While 900 or more calls are waiting, no finished reply is held for company or for a limit.
 
 ## Decided by the owner
 - **A call wakes the radio,** since it comes from the phone. So do `repeat` and `stop`, but a later round doesn't. A called job that ends within the radio's idle time has little to save, and the savings come from longer jobs and later rounds.

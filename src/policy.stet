@@ -13,6 +13,7 @@ pub table Reason | rank: Int {
   awake          | 1  // The radio is idle, but hasn't gone to sleep.
   before_urgent  | 2  // An urgent reply is waiting, and can't go until this one has.
   deadline       | 3  // It can't be held any longer.
+  full           | 4  // It would be held, but too many calls are waiting.
 }
 
 // Whether a reply that leaves for this reason could have been held instead.
@@ -74,8 +75,10 @@ pub fn next_departure(
     start = max(timetable.free_at, call.ready)
     if not call.is_urgent and urgent_at is some(time) and start + call.air_ms > time { continue }
     has_company = company_at is some(time) and time <= timetable.starts[position]
-    reason = reason_to_leave(call, start - last_used, has_company, radio) else continue
-    if reason is :awake and linger_until is some(limit) and start > limit { continue }
+    is_past_limit = linger_until is some(limit) and start > limit
+    reason = reason_to_leave(call, start - last_used, has_company, is_past_limit, radio)
+      else reason_not_to_hold(timetable)
+      else continue
     candidate = if start <= last_chances[position] {
       Departure { position, start, reason }
     } else if call.is_urgent {
@@ -106,6 +109,7 @@ pub spec fn Departure.has_true_reason(
         and not timetable.can_send(i, @start)
     }
     :deadline => @start == timetable.starts[@position]
+    :full => timetable.calls.size >= full_at
   }
 }
 
@@ -168,14 +172,25 @@ fn first_prompt_urgent(timetable: Timetable, last_chances: [Int]) -> Millis? {
 // Returns why a finished reply should leave after the radio has been unused for `idle_ms`, or none
 // if it's better held. `has_company` says that it can wait for a job that will finish after the
 // radio has gone to sleep.
-fn reason_to_leave(call: Call, idle_ms: Int, has_company: Bool, radio: Radio) -> Reason? {
+fn reason_to_leave(
+  call: Call,
+  idle_ms: Int,
+  has_company: Bool,
+  is_past_limit: Bool,
+  radio: Radio,
+) -> Reason? {
   if call.is_urgent { return :urgent }
   if idle_ms == 0 { return :burst }
-  if idle_ms > radio.tail_ms { return none }
+  if idle_ms > radio.tail_ms or is_past_limit { return none }
 
   // Using an idle radio starts its tail again, so a trickle of replies would keep it awake for
   // good. If it has to wake for another reply anyway, use it now only if that costs less than a
   // wakeup.
   is_cheap = idle_ms * radio.idle_mw <= radio.wake_uj
   if is_cheap or not has_company { :awake } else { none }
+}
+
+// Returns why a finished reply that would be held should leave all the same.
+fn reason_not_to_hold(timetable: Timetable) -> Reason? {
+  if timetable.calls.size >= full_at { :full } else { none }
 }

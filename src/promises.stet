@@ -132,7 +132,8 @@ spec fn may_leave_link_unused(waiting: [Call], time: Int) -> Bool {
 }
 
 // Each reply's reason is true. So one that isn't urgent never wakes the radio, unless its booking
-// has come or is in an urgent reply's way. `last_used` is from before the first of them left.
+// has come, it's in an urgent reply's way or the phone is full. `last_used` is from before the
+// first of them left.
 spec fn gives_true_reasons(
   before: Timetable,
   replies: [Reply],
@@ -157,6 +158,7 @@ spec fn Reply.has_true_reason(
     :awake => last_used < @start <= last_used + radio.tail_ms
     :before_urgent => is_ahead_of_urgent(waiting_at(before, earlier, @start), @call, @start)
     :deadline => before.is_booked_by(@call, @start)
+    :full => waiting_at(before, earlier, @start).size >= policy.full_at
   }
 }
 

@@ -64,8 +64,11 @@ fn check_fullest_phone(port: net.Port) {
   lines = receive(client, "now 50000000\n").lines()
   if lines[0] != "refused too_many_calls" { panic("too many calls were accepted") }
   if lines.count(line => line.starts_with("reply ")) != 1000 { panic("a reply is missing") }
-  if not lines.has("radio timed wakeups=2 active_ms=16778000 idle_ms=20000") {
-    panic("the replies didn't share one burst")
+  if lines.count(line => line.ends_with("why=full")) != 101 { panic("a full phone held a reply") }
+
+  // The calls wake the radio once, and so does each of those 101 replies.
+  if not lines.has("radio timed wakeups=103 active_ms=16778000 idle_ms=1030000") {
+    panic("the last 899 replies didn't share one burst")
   }
 
   shares = lines.filter(line => line.starts_with("app "))
@@ -112,7 +115,7 @@ fn check_longest_advance(port: net.Port) {
   }
 }
 
-// The most rounds from the most repeats, which a limit holds until the phone is nearly full.
+// The most rounds from the most repeats, which a limit holds until 900 calls are waiting.
 fn check_most_held_by_limit(port: net.Port) {
   client = net.connect("127.0.0.1", port)
   client.add("bodies off\nlinger 0\n".bytes)
@@ -129,6 +132,7 @@ fn check_most_held_by_limit(port: net.Port) {
   }
 
   if lines.any(line => line.ends_with("why=awake")) { panic("a reply left after the limit") }
+  if not lines.any(line => line.ends_with("why=full")) { panic("no reply left to make room") }
 }
 
 fn microjoules(line: Str, field: Str) -> Int {
