@@ -1156,3 +1156,45 @@ test "with no limit, 900 waiting calls aren't held, but 899 are" with scenarios 
     expect send("b", "advance 20001") == "now 20001"
   })
 }
+
+test "a limit doesn't hold a reply that's booked for the last millisecond of the tail"
+    with scenarios {
+  expect_dialog("""
+    > linger 2000
+    ok
+    > call a j 3000 1000 10001
+    accepted 1 deadline=10001
+    > finish
+    reply 1 a j bytes=1000 sent=3000 arrives=3001 held=0 why=due_soon
+    now 3001
+    > report
+    app a timed_mj=13301.700 immediate_mj=13301.700 saved_mj=0.000
+    radio timed wakeups=1 active_ms=1 idle_ms=13000
+    radio immediate wakeups=1 active_ms=1 idle_ms=13000
+    total timed_mj=13301.700 immediate_mj=13301.700 saved_mj=0.000
+    """)
+}
+
+test "a limit holds a reply that's booked for just after the tail" with scenarios {
+  expect_dialog("""
+    > linger 2000
+    ok
+    > call a j 3000 1000 10002
+    accepted 1 deadline=10002
+    > finish
+    reply 1 a j bytes=1000 sent=10001 arrives=10002 held=7001 why=deadline
+    now 10002
+    """)
+}
+
+test "past the limit, a reply whose booking has come leaves for its deadline" with scenarios {
+  expect_dialog("""
+    > linger 2000
+    ok
+    > call a j 3000 1000 3001
+    accepted 1 deadline=3001
+    > finish
+    reply 1 a j bytes=1000 sent=3000 arrives=3001 held=0 why=deadline
+    now 3001
+    """)
+}
