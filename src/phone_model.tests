@@ -191,10 +191,11 @@ fn PhoneModel.choose(self) -> (Int, Text)? {
 
   last_used = @last_used()
   sleeps_at = last_used + @radio.tail_ms
+  is_past_limit = @linger is some(limit) and @now - max(@reply_woke_at, @phone_used_at) > limit
   for place, job in @waiting {
     if not @can_leave(place) or @would_delay_urgent(job) or @now > sleeps_at { continue }
     if @now == last_used { return (place, "burst") }
-    if @linger is some(limit) and @now - max(@reply_woke_at, @phone_used_at) > limit { continue }
+    if is_past_limit { continue }
 
     is_costly = (@now - last_used) * @radio.idle_mw > @radio.wake_uj
     has_company = @waiting.any(other => {
@@ -209,6 +210,8 @@ fn PhoneModel.choose(self) -> (Int, Text)? {
   if not are_in_time(@waiting, @now + 1) { return (0, "deadline") }
   for place, job in @waiting {
     if not @can_leave(place) or @would_delay_urgent(job) { continue }
+    can_outwait_tail = @now > sleeps_at or are_in_time(@waiting[place..], sleeps_at + 1)
+    if is_past_limit and not can_outwait_tail { return (place, "due_soon") }
     if @waiting.size + @unfinished >= 900 { return (place, "full") }
   }
 

@@ -61,6 +61,13 @@ pub fn next_departure(
     every i in 0..timetable.calls.size { does_not_hold(timetable, next, i) }
   }
 
+  // Holding can't let the radio sleep if the reply has to leave before then, whatever the limit.
+  claim if result is some(next) {
+    every i, booked in timetable.starts {
+      if booked <= last_used + radio.tail_ms { does_not_hold(timetable, next, i) }
+    }
+  }
+
   first = try timetable.calls.first()
   company_at = first_ready_after(timetable.calls, last_used + radio.tail_ms)
   last_chances = timetable.last_chances()
