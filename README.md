@@ -97,16 +97,19 @@ The link carries one whole reply at a time. Each accepted call gets a booking on
 - `awake`: the radio is idle but not yet asleep. Using it starts its tail again, so the reply is held instead if that would cost more than a wakeup and it can wait for a job that will finish after the radio sleeps. It's also held once the `linger` limit has passed.
 - `before_urgent`: it's first in line, and a finished urgent reply can't go ahead without making some reply late.
 - `deadline`: it can't be held any longer, with the bookings kept in their order.
+- `due_soon`: the `linger` limit has passed, but its booking starts no later than the last millisecond of the radio's present tail, so holding it wouldn't let the radio sleep.
 - `full`: it would be held, but 900 or more calls are waiting, itself included. That applies with or without a limit, and even if the radio is asleep.
 
-A reply doesn't start as `burst`, `awake` or `full` if a waiting urgent call's job would finish while it's on the air, and that urgent reply could leave just then with all the others following in time, in their order. It may arrive just as that job finishes.
+A reply that can leave for one of the first five reasons goes ahead of the last two. Otherwise the first in the order of bookings goes, as `due_soon` if both apply.
+
+A reply doesn't start as `burst`, `awake`, `due_soon` or `full` if a waiting urgent call's job would finish while it's on the air, and that urgent reply could leave just then with all the others following in time, in their order. It may arrive just as that job finishes.
 
 An app pays for its own time on the air. The apps in a burst, whether they called, stopped a repeat or were answered, pay equal parts of the wakeup before it and the idle time after it. The timing is a rule of thumb and not an optimum, so a saving can be negative, as when a large reply is held that could have filled idle time.
 
 ## Letting the radio sleep
 A trickle of replies can keep the radio awake for good, since each starts its tail again. `linger MS` limits that, with MS from 0 to 100,000,000,000.
 
-The time counts from the radio's last wakeup or the last accepted `call`, `repeat` or `stop`, whichever is later. Neither a later round nor a reply that finds the radio awake starts it again. Up to and including MS, replies leave as usual. After that none leaves with `why=awake`, so a finished reply is held until the radio has slept or the phone uses it, and then the usual rules apply. It still joins a burst that's under way, and still leaves if it's urgent, in an urgent one's way or due, or if 900 calls are waiting.
+The time counts from the radio's last wakeup or the last accepted `call`, `repeat` or `stop`, whichever is later. Neither a later round nor a reply that finds the radio awake starts it again. Up to and including MS, replies leave as usual. After that none leaves with `why=awake`, so a finished reply is held until the radio has slept or the phone uses it, and then the usual rules apply. It still joins a burst that's under way, and still leaves if it's urgent, in an urgent one's way or due before the radio can sleep, or if 900 calls are waiting.
 
 `linger` applies at once, also to waiting replies and to what `report` expects of them. It doesn't use the radio or start the count again, and the bill for sending at once takes no notice of it. `radio` and `finish` keep it.
 

@@ -908,7 +908,7 @@ test "past the limit, a reply that's due before the radio sleeps still arrives i
     > call b j 6500 1000 60000
     accepted 2 deadline=60000
     > finish
-    reply 1 a j bytes=1000 sent=5999 arrives=6000 held=2999 why=deadline
+    reply 1 a j bytes=1000 sent=3000 arrives=3001 held=0 why=due_soon
     reply 2 b j bytes=1000 sent=59999 arrives=60000 held=53499 why=deadline
     now 60000
     """)

@@ -164,3 +164,21 @@ test "setting a limit doesn't start the count again, and finish keeps the limit"
   phone.call("b", 21, 1, :up_to(1000))
   expect summary(phone.finish()) == "b 1999 deadline"
 }
+
+test "a reply whose booking has come goes ahead of one that's due soon" {
+  var phone = Phone.new(slow)
+  phone.set_linger(0)
+  phone.call("a", 50, 1, :up_to(90))
+  phone.call("b", 50, 1, :up_to(51))
+  expect summary(phone.finish()) == "b 50 deadline, a 51 burst"
+}
+
+test "on a full phone the first booking goes, as due soon if it's that too" {
+  (wait, expected) = each((101, "b 50 due_soon, a 51 burst"), (102, "b 50 full, a 51 burst"))
+  var phone = Phone.new(slow)
+  phone.set_linger(0)
+  for _ in 0..898 { phone.call("slow", 5000, 1, :up_to(9000)) }
+  phone.call("a", 50, 1, :up_to(1000))
+  phone.call("b", 50, 1, :up_to(wait))
+  expect summary(phone.advance(100)) == expected
+}

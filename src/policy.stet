@@ -13,6 +13,7 @@ pub table Reason | rank: Int {
   awake          | 1  // The radio is idle, but hasn't gone to sleep.
   before_urgent  | 2  // An urgent reply is waiting, and can't go until this one has.
   deadline       | 3  // It can't be held any longer.
+  due_soon       | 4  // A limit would hold it, but it's due before the radio can sleep.
   full           | 4  // It would be held, but too many calls are waiting.
 }
 
@@ -50,6 +51,10 @@ pub fn next_departure(
     next.start <= limit
   }
 
+  claim if result is some(next) and next.reason is :due_soon {
+    linger_until is some(limit) and limit < next.start
+  }
+
   // A burst doesn't end while a finished reply could join it and delay no urgent one.
   claim if result is some(next) {
     every i in 0..timetable.calls.size {
@@ -83,8 +88,9 @@ pub fn next_departure(
     if not call.is_urgent and urgent_at is some(time) and start + call.air_ms > time { continue }
     has_company = company_at is some(time) and time <= timetable.starts[position]
     is_past_limit = linger_until is some(limit) and start > limit
+    is_due_soon = is_past_limit and timetable.starts[position] <= last_used + radio.tail_ms
     reason = reason_to_leave(call, start - last_used, has_company, is_past_limit, radio)
-      else reason_not_to_hold(timetable)
+      else reason_not_to_hold(is_due_soon, timetable.calls.size)
       else continue
     candidate = if start <= last_chances[position] {
       Departure { position, start, reason }
@@ -116,6 +122,7 @@ pub spec fn Departure.has_true_reason(
         and not timetable.can_send(i, @start)
     }
     :deadline => @start == timetable.starts[@position]
+    :due_soon => last_used < @start and timetable.starts[@position] <= last_used + radio.tail_ms
     :full => timetable.calls.size >= full_at
   }
 }
@@ -198,6 +205,6 @@ fn reason_to_leave(
 }
 
 // Returns why a finished reply that would be held should leave all the same.
-fn reason_not_to_hold(timetable: Timetable) -> Reason? {
-  if timetable.calls.size >= full_at { :full } else { none }
+fn reason_not_to_hold(is_due_soon: Bool, waiting_count: Size) -> Reason? {
+  if is_due_soon { :due_soon } else if waiting_count >= full_at { :full } else { none }
 }

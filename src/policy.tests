@@ -23,10 +23,10 @@ fn urgent(ready: Millis, air_ms: AirTime, deadline: Millis) -> Call {
 
 // Returns the number of the call that leaves first, counting from 1, with its start and reason.
 // The radio was last used at 0.
-fn first_to_leave(calls: [Call]) -> (Int, Int, Reason) {
+fn first_to_leave(calls: [Call], linger_until: Int? = none) -> (Int, Int, Reason) {
   var timetable = Timetable.new()
   for i, call in calls { expect timetable.book(Call { ..call, id: i + 1 }) }
-  next = next_departure(timetable, 0, none, small) else panic("nothing leaves")
+  next = next_departure(timetable, 0, linger_until, small) else panic("nothing leaves")
   (timetable.calls[next.position].id, next.start, next.reason)
 }
 
@@ -69,4 +69,11 @@ test "a reply doesn't use an awake radio if that would make another late" {
 test "a reply doesn't join a burst if it would delay an urgent one that it can follow" {
   expect first_to_leave([patient(0, 10, 1000), urgent(9, 10, 100)]) == (2, 9, :urgent)
   expect first_to_leave([patient(0, 10, 1000), urgent(10, 10, 100)]) == (1, 0, :burst)
+}
+
+test "a reply that's due soon, or on a full phone, still makes way for an urgent one" {
+  (deadline, unfinished) = each((100, 0), (1000, 898))
+  calls = [urgent(29, 10, 60), patient(20, 10, deadline)]
+    + List.filled(unfinished, patient(5000, 1, 9000))
+  expect first_to_leave(calls, linger_until: 0) == (1, 29, :urgent)
 }

@@ -158,6 +158,8 @@ spec fn Reply.has_true_reason(
     :awake => last_used < @start <= last_used + radio.tail_ms
     :before_urgent => is_ahead_of_urgent(waiting_at(before, earlier, @start), @call, @start)
     :deadline => before.is_booked_by(@call, @start)
+    :due_soon => last_used < @start <= last_used + radio.tail_ms
+      and before.is_booked_by(@call, last_used + radio.tail_ms)
     :full => waiting_at(before, earlier, @start).size >= policy.full_at
   }
 }
