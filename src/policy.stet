@@ -1,5 +1,5 @@
 // Decides which reply leaves next, and when, supposing that no more calls come.
-import ./clock { Millis }
+import ./clock { Millis, end_of_clock }
 import ./radio { Radio }
 import ./timetable { Call, Timetable }
 
@@ -85,7 +85,8 @@ pub fn next_departure(
       or not timetable.calls[next.position].is_urgent
 
     start = max(timetable.free_at, call.ready)
-    if not call.is_urgent and urgent_at is some(time) and start + call.air_ms > time { continue }
+    if start > next.start { continue }
+    if not call.is_urgent and start + call.air_ms > urgent_at { continue }
     has_company = company_at is some(time) and time <= timetable.starts[position]
     is_past_limit = linger_until is some(limit) and start > limit
     is_due_soon = is_past_limit and timetable.starts[position] <= last_used + radio.tail_ms
@@ -170,13 +171,13 @@ fn first_ready_after(calls: [Call], time: Int) -> Millis? {
   calls.filter_map(call => if call.ready > time { call.ready } else { none }).min()
 }
 
-// Returns the first moment at which an urgent reply can leave just as its job finishes. Its promise
-// may be later, so its booking doesn't keep the link free for it then.
-fn first_prompt_urgent(timetable: Timetable, last_chances: [Int]) -> Millis? {
-  var first: Millis? = none
+// Returns the first moment at which an urgent reply can leave just as its job finishes, or else the
+// end of the clock. It may be promised a later time, so its booking doesn't keep that moment free.
+fn first_prompt_urgent(timetable: Timetable, last_chances: [Int]) -> Millis {
+  var first: Millis = end_of_clock
   for position, call in timetable.calls {
     if call.is_urgent and timetable.free_at <= call.ready <= last_chances[position] {
-      first = min(first else call.ready, call.ready)
+      first = min(first, call.ready)
     }
   }
 
