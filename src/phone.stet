@@ -299,6 +299,8 @@ fn Phone.send_until(edit self, time: Millis) -> List<Reply> {
     invariant sends(old @timetable, replies, @timetable)
     invariant is_what_remains(old @timetable, replies, @timetable)
     invariant holds_no_urgent_reply(old @timetable, replies, @timetable.free_at)
+    invariant holds_none_while_full(old @timetable, replies, @timetable.free_at)
+    invariant delays_no_urgent_reply(old @timetable, replies)
     invariant gives_true_reasons(old @timetable, replies, old @last_used, @radio)
     invariant keep_to_limit(old @meter.bill.history, replies, @linger, @radio)
     invariant @meter.bill.history == old @meter.bill.history + as_uses(replies)
@@ -313,6 +315,7 @@ fn Phone.send_until(edit self, time: Millis) -> List<Reply> {
     invariant @timetable.free_at == max(@now, @last_used)
 
     proof waits_for_departure(old @timetable, replies, @timetable, next)
+    proof waits_unless_full(old @timetable, replies, @timetable, next)
     if next.start > time { break }
     spec waiting = @timetable
     call = @timetable.send(next.position, next.start)
@@ -328,7 +331,15 @@ fn Phone.send_until(edit self, time: Millis) -> List<Reply> {
     reply = Reply { call, start: next.start, reason: next.reason }
     proof departs(old @timetable, replies, waiting, next, reply, @timetable)
     proof gives_its_reason(old @timetable, replies, waiting, next, reply, old @last_used, @radio)
+    proof makes_way_for_urgent(old @timetable, replies, waiting, next, reply)
+    proof keeps_link_in_use(old @timetable, replies, reply)
     replies.push(reply)
+  }
+
+  prove if @timetable.calls.is_empty() {
+    holds_none_while_full(old @timetable, replies, time + 1)
+  } by {
+    has_none_left_to_hold(old @timetable, replies, @timetable, time + 1)
   }
 
   proof loses_no_call(@accepted, @sent, old @timetable.calls, replies, @timetable.calls)

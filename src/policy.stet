@@ -1,4 +1,6 @@
 // Decides which reply leaves next, and when, supposing that no more calls come.
+part proofs/policy
+
 import ./clock { Millis, end_of_clock }
 import ./radio { Radio }
 import ./timetable { Call, Timetable }
@@ -84,6 +86,22 @@ pub fn next_departure(
       or next.reason is :urgent
       or not timetable.calls[next.position].is_urgent
 
+    invariant if next.reason.could_be_held() {
+      next.start + timetable.calls[next.position].air_ms <= urgent_at
+    }
+
+    invariant every i in 0..position {
+      if is_prompt_urgent(timetable, i) { next.start <= timetable.calls[i].ready }
+    }
+
+    invariant every i in 0..position {
+      if timetable.calls.size >= full_at
+          or timetable.starts[i] <= last_used + radio.tail_ms
+          or max(timetable.free_at, timetable.calls[i].ready) == last_used {
+        has_had_its_turn(timetable, next, i, last_chances[i], urgent_at)
+      }
+    }
+
     start = max(timetable.free_at, call.ready)
     if start > next.start { continue }
     if not call.is_urgent and start + call.air_ms > urgent_at { continue }
@@ -102,6 +120,17 @@ pub fn next_departure(
     }
 
     if candidate.precedes(next) { next = candidate }
+  }
+
+  prove next.start <= urgent_at
+  prove every i in 0..timetable.calls.size {
+    if has_had_its_turn(timetable, next, i, last_chances[i], urgent_at) {
+      does_not_hold(timetable, next, i)
+    }
+  } by {
+    if has_had_its_turn(timetable, next, i, last_chances[i], urgent_at) {
+      is_not_held_after_its_turn(timetable, next, i, last_chances[i], urgent_at)
+    }
   }
 
   next
@@ -174,8 +203,20 @@ fn first_ready_after(calls: [Call], time: Int) -> Millis? {
 // Returns the first moment at which an urgent reply can leave just as its job finishes, or else the
 // end of the clock. It may be promised a later time, so its booking doesn't keep that moment free.
 fn first_prompt_urgent(timetable: Timetable, last_chances: [Int]) -> Millis {
+  proved require last_chances.size == timetable.calls.size
+    and every i in 0..last_chances.size { timetable.is_last_chance(i, last_chances[i]) }
+  claim is_first_prompt_urgent(timetable, result)
+
   var first: Millis = end_of_clock
   for position, call in timetable.calls {
+    invariant every i in 0..position {
+      if is_prompt_urgent(timetable, i) { first <= timetable.calls[i].ready }
+    }
+
+    invariant first == end_of_clock or any i in 0..position {
+      is_prompt_urgent(timetable, i) and first == timetable.calls[i].ready
+    }
+
     if call.is_urgent and timetable.free_at <= call.ready <= last_chances[position] {
       first = min(first, call.ready)
     }

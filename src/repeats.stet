@@ -51,6 +51,7 @@ pub fn Phone.repeat(edit self, request: Request, period: Period) -> Call {
 
   call = @accept(request, is_round: true)
   @repeats.push(Repeat { request, period, due: @now + period })
+  proof fits_on_link(@repeats, @radio)
   call
 }
 
@@ -59,6 +60,8 @@ fn total_load(repeats: [Repeat], radio: Radio) -> Int {
 }
 
 fn load(request: Request, period: Period, radio: Radio) -> Int {
+  claim (result - 1) * period < radio.air_time(request.size) * 1_000_000 <= result * period
+
   (radio.air_time(request.size) * max_load).ceil_div(period)
 }
 
@@ -129,6 +132,12 @@ pub fn Phone.advance_toward(edit self, end: Millis) -> Leg {
   time = next_moment(@repeats, end)
   requests = take_due(edit @repeats, time)
   proof counts_down(old @repeats, @repeats, time, end)
+  prove every span: Millis {
+    air_time_needed(@repeats, span, @radio) == air_time_needed(old @repeats, span, @radio)
+  } by {
+    needs_the_same(old @repeats, @repeats, time, span, @radio)
+  }
+
   replies = @wait_until(time)
   Leg { replies, rounds: @start_rounds(requests) }
 }

@@ -201,6 +201,92 @@ proof fn gives_its_reason(
   }
 }
 
+// The phone's claims and the policy's mean the same by delaying an urgent reply.
+proof fn delays_urgent_alike(waiting: Timetable, position: Int, time: Int) {
+  require 0 <= position < waiting.calls.size and waiting.free_at <= time
+  claim would_delay_urgent(waiting.calls, waiting.calls[position], time)
+    == policy.delays_urgent(waiting, position, time)
+
+  prove every i, call in waiting.calls {
+    if time < call.ready {
+      waiting.can_send(i, call.ready) == not would_make_late(waiting.calls, call, call.ready)
+    }
+  } by {
+    takes_out_one(waiting, i)
+  }
+}
+
+proof fn makes_way_for_urgent(
+  before: Timetable,
+  replies: [Reply],
+  waiting: Timetable,
+  next: Departure,
+  reply: Reply,
+) {
+  require is_what_remains(before, replies, waiting) and waiting.can_send(next.position, next.start)
+  require delays_no_urgent_reply(before, replies)
+  require if next.reason.could_be_held() {
+    not policy.delays_urgent(waiting, next.position, next.start)
+  }
+
+  require reply.call == waiting.calls[next.position] and reply.start == next.start
+  require reply.reason == next.reason
+  claim delays_no_urgent_reply(before, replies + [reply])
+
+  is_same_wait(before, replies, next.start, replies, waiting.free_at)
+  delays_urgent_alike(waiting, next.position, next.start)
+}
+
+proof fn waits_unless_full(
+  before: Timetable,
+  replies: [Reply],
+  waiting: Timetable,
+  next: Departure,
+) {
+  require is_what_remains(before, replies, waiting) and is_fair_choice(waiting, next)
+  require if waiting.calls.size >= policy.full_at {
+    every i in 0..waiting.calls.size { policy.does_not_hold(waiting, next, i) }
+  }
+
+  require holds_none_while_full(before, replies, waiting.free_at)
+  claim holds_none_while_full(before, replies, next.start)
+
+  prove every time in waiting.free_at..next.start {
+    may_leave_link_unused(waiting_at(before, replies, time), time)
+  } by {
+    is_same_wait(before, replies, time, replies, waiting.free_at)
+    prove every i, call in waiting.calls {
+      if call.ready <= time and not policy.is_free_to_leave(waiting, i, time) {
+        would_make_late(waiting.calls, call, time) or would_delay_urgent(waiting.calls, call, time)
+      }
+    } by {
+      delays_urgent_alike(waiting, i, time)
+      if not waiting.can_send(i, time) { is_kept_by_others(waiting, i, time, time) }
+    }
+  }
+}
+
+proof fn keeps_link_in_use(before: Timetable, replies: [Reply], reply: Reply) {
+  require holds_none_while_full(before, replies, reply.start)
+  claim holds_none_while_full(before, replies + [reply], reply.start + reply.call.air_ms)
+
+  prove every time in before.free_at..reply.start {
+    waiting_at(before, replies + [reply], time) == waiting_at(before, replies, time)
+  } by {
+    is_same_wait(before, replies, time, replies + [reply], time)
+  }
+}
+
+proof fn has_none_left_to_hold(before: Timetable, replies: [Reply], waiting: Timetable, end: Int) {
+  require is_what_remains(before, replies, waiting) and waiting.calls.is_empty()
+  require holds_none_while_full(before, replies, waiting.free_at)
+  claim holds_none_while_full(before, replies, end)
+
+  prove every time in waiting.free_at..end { waiting_at(before, replies, time).is_empty() } by {
+    is_same_wait(before, replies, time, replies, waiting.free_at)
+  }
+}
+
 // The prover can find this inside `send_until`, but only by a long search.
 proof fn loses_no_call(
   accepted: [Call],

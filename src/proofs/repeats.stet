@@ -17,3 +17,41 @@ proof fn has_one_round_fewer(before: Repeat, after: Repeat, end: Millis) {
   require after.period == before.period
   claim before.rounds_by(end) == 1 + after.rounds_by(end)
 }
+
+proof fn fits_on_link(repeats: [Repeat], radio: Radio) {
+  require repeats.sum(each => load(each.request, each.period, radio)) <= max_load
+  claim every span: Millis { air_time_needed(repeats, span, radio) <= span }
+
+  prove every span: Millis { air_time_needed(repeats, span, radio) <= span } by {
+    loads_cover_air_time(repeats, span, radio)
+  }
+}
+
+proof fn loads_cover_air_time(repeats: [Repeat], span: Millis, radio: Radio) {
+  claim air_time_needed(repeats, span, radio) * max_load
+    <= repeats.sum(each => load(each.request, each.period, radio)) * span
+
+  if repeats.last() is some(last) {
+    loads_cover_air_time(repeats[..repeats.size - 1], span, radio)
+    load_covers_air_time(last, span, radio)
+  }
+}
+
+// This holds because a load is rounded up.
+proof fn load_covers_air_time(repeat: Repeat, span: Millis, radio: Radio) {
+  spec air_ms = radio.air_time(repeat.request.size)
+  spec share = load(repeat.request, repeat.period, radio)
+  claim span / repeat.period * air_ms * max_load <= share * span
+
+  prove air_ms * max_load <= share * repeat.period
+  prove span / repeat.period * repeat.period <= span
+}
+
+proof fn needs_the_same(before: [Repeat], after: [Repeat], time: Int, span: Millis, radio: Radio) {
+  require moves_on(before, after, time)
+  claim air_time_needed(after, span, radio) == air_time_needed(before, span, radio)
+
+  if before.size > 0 {
+    needs_the_same(before[..before.size - 1], after[..after.size - 1], time, span, radio)
+  }
+}
