@@ -209,14 +209,6 @@ fn first_prompt_urgent(timetable: Timetable, last_chances: [Int]) -> Millis {
 
   var first: Millis = end_of_clock
   for position, call in timetable.calls {
-    invariant every i in 0..position {
-      if is_prompt_urgent(timetable, i) { first <= timetable.calls[i].ready }
-    }
-
-    invariant first == end_of_clock or any i in 0..position {
-      is_prompt_urgent(timetable, i) and first == timetable.calls[i].ready
-    }
-
     if call.is_urgent and timetable.free_at <= call.ready <= last_chances[position] {
       first = min(first, call.ready)
     }

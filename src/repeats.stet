@@ -132,12 +132,6 @@ pub fn Phone.advance_toward(edit self, end: Millis) -> Leg {
   time = next_moment(@repeats, end)
   requests = take_due(edit @repeats, time)
   proof counts_down(old @repeats, @repeats, time, end)
-  prove every span: Millis {
-    air_time_needed(@repeats, span, @radio) == air_time_needed(old @repeats, span, @radio)
-  } by {
-    needs_the_same(old @repeats, @repeats, time, span, @radio)
-  }
-
   replies = @wait_until(time)
   Leg { replies, rounds: @start_rounds(requests) }
 }

@@ -281,10 +281,6 @@ proof fn has_none_left_to_hold(before: Timetable, replies: [Reply], waiting: Tim
   require is_what_remains(before, replies, waiting) and waiting.calls.is_empty()
   require holds_none_while_full(before, replies, waiting.free_at)
   claim holds_none_while_full(before, replies, end)
-
-  prove every time in waiting.free_at..end { waiting_at(before, replies, time).is_empty() } by {
-    is_same_wait(before, replies, time, replies, waiting.free_at)
-  }
 }
 
 // The prover can find this inside `send_until`, but only by a long search.

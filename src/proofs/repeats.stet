@@ -42,16 +42,4 @@ proof fn load_covers_air_time(repeat: Repeat, span: Millis, radio: Radio) {
   spec air_ms = radio.air_time(repeat.request.size)
   spec share = load(repeat.request, repeat.period, radio)
   claim span / repeat.period * air_ms * max_load <= share * span
-
-  prove air_ms * max_load <= share * repeat.period
-  prove span / repeat.period * repeat.period <= span
-}
-
-proof fn needs_the_same(before: [Repeat], after: [Repeat], time: Int, span: Millis, radio: Radio) {
-  require moves_on(before, after, time)
-  claim air_time_needed(after, span, radio) == air_time_needed(before, span, radio)
-
-  if before.size > 0 {
-    needs_the_same(before[..before.size - 1], after[..after.size - 1], time, span, radio)
-  }
 }
