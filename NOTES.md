@@ -1,7 +1,9 @@
 # Notes
 
 ## Open questions about the spec
-- **May an urgent reply, or one that's due, use the idle radio once the `linger` limit has passed?** Here it does. The ticket holds every finished reply outside a burst until the radio sleeps, but for these that would break rules 1 and 2. So replies still leave with `why=urgent`, `before_urgent` and `deadline`, and others join their bursts. They can keep the radio awake for good, as `repeat a j 0 1000 urgent 9000` does under any limit.
+- **Should a reply whose booking has come also make way for an urgent one?** Here it doesn't. The ticket's rule names `burst`, `awake`, `full` and `due_soon`, and bookings aren't reordered, so rule 13 takes a reply that leaves as `deadline` or `before_urgent` as one that can't be held. But it may be booked early only to keep an urgent promise, and have time to follow.
+  - After `call a j 30000 10000000 55000`, `call b j 0 15000000 55500` and `call c j 31000 100 urgent`, a's reply leaves at 30000 as `deadline`. c's waits 9 s, though a's could have followed it.
+  - Making way can then make the wait longer, though never past the promise. After `call a j 0 12000000 41000`, `call b j 0 9000000 urgent`, `call c j 15000 8000000 38000`, `call d j 3000 5000000 18000` and `call e j 28000 2000000 urgent`, c's reply is held for e's at 26000, and leaves at 27000 as `deadline`. So e's waits 7 s, where it would have waited 6.
 
 ## Rules that must always hold
 1. If the server accepted my call, the whole reply arrives by the deadline that it accepted.
@@ -22,6 +24,7 @@
 ## Decided by the owner
 - **A call wakes the radio,** since it comes from the phone. So do `repeat` and `stop`, but a later round doesn't. A called job that ends within the radio's idle time has little to save, and the savings come from longer jobs and later rounds.
 - **A round has no effect on any timing until it starts.** So a repeat whose period is within the radio's tail can keep the radio awake for good, and `repeat a j 0 1000 600000 9000` saves nothing. The remedy is `linger`, which the client sets.
+- **Urgent replies, those in their way and those that are due still leave past the `linger` limit,** and others join their bursts. Holding them would break rules 1 and 2. They can keep the radio awake for good, as `repeat a j 0 1000 urgent 9000` does under any limit.
 - **The client moves the simulated clock,** and each connection has its own. The same lines always get the same answers, and a day takes no time to replay.
 - **An urgent reply never breaks an earlier promise, or interrupts another reply.** It's promised the first time at which the link can carry it whole, and nothing accepted later can delay that. So an urgent call that comes just as held replies run out of time waits behind them.
 - **The server doesn't reorder its bookings to fit a call,** since no quick method always finds the best order. On a crowded link, that can cost a refusal or a later urgent promise. After `call a j 50000 100 urgent` and `call b j 20000 16000000 66500`, the reply to `call c j 55000 100 urgent` waits 11 s behind b's, which could have left at 20000.
@@ -36,7 +39,7 @@
 - A use at the very last millisecond of the tail needs no wakeup.
 - When a burst's cost doesn't divide evenly, the apps that joined it first pay the odd microjoules. In the bill for sending at once, a reply joins as its job finishes, even if it has to wait for the link.
 - A new booking goes in the last place that fits and that follows a reply which is due no later. If there's no such place, it goes in the first that fits.
-- Replies that could leave at the same moment go urgent first, and then in the order of their bookings.
+- Replies that could leave at the same moment go urgent first, then `burst` or `awake` in the order of their bookings, then `before_urgent`, then `deadline`, and last `due_soon` or `full`.
 - A last line with no newline isn't carried out, since it may have been cut short.
 - Calls that are still waiting when their connection closes are dropped with it, and its repeats end.
 - PERIOD_MS goes up to the length of the clock, as every other time does. A round that's due after the clock's end never starts.

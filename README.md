@@ -124,6 +124,14 @@ The time counts from the radio's last wakeup or the last accepted `call`, `repea
 
 It saves little if the replies are urgent or can't wait for the radio to sleep, since those leave anyway.
 
+## Known gaps
+The figures are for the default radio.
+- **Unfinished jobs can still fill the phone,** since only a finished reply can leave to make room. After `repeat a j 600000 1000 700000 500` and `advance 550000`, any call gets `refused too_many_calls`.
+- **A large reply that a limit held can delay or refuse later calls, even on a quiet phone.** After `linger 2000` and `call pod fetch 3000 16000000 60000`, that reply is on the air from 44000 to 60000. At 45000, an urgent call waits 15 s, and one that can wait only 2 s is refused.
+- **A reply counts at its booking until it leaves,** so even an uncrowded link can refuse a call that would fit after `advance 0`. That happens to `call c j 55000 100 60000`, after `call a j 50000 100 urgent` and `call b j 0 16000000 70000`.
+- **Holding a large reply has cost 42% more than sending at once.** `call a j 14000 100 urgent`, `call b j 0 16000000 46000`, `advance 9000` and `call c j 8000 100 urgent` take 54.5 J against 38.5 J.
+- **A reply whose booking has come doesn't make way for an urgent one,** even if it has time to follow. NOTES.md has examples.
+
 ## What's proved
 The proofs are about one phone, from a parsed command to the replies, rounds and bills that it returns. They hold under any `linger` limit. A call here may be a round.
 
@@ -132,23 +140,26 @@ The server keeps its bookings in their order, and the rules take that order as g
 - **One reply each.** Every accepted call has an id of its own, and has had exactly one reply or is still waiting. After `finish`, none is waiting.
 - **Accepting.** A call is accepted exactly when it's within the limits and can wait for the earliest that its reply could arrive. `too_soon` names that wait, and an urgent call is promised that arrival. On a free link, it's just the job's time plus its air time.
 - **Rounds.** A round starts every period, and is either accepted on its repeat's terms or shown as skipped. Those that are due together start oldest repeat first. No others start, so none follows a `stop` or `finish`. A round is skipped only if the same call would be refused, which is proved for one round by itself, and only tested for a whole advance.
-- **Limits on repeats.** A repeat is accepted exactly when its call would be, its APP and JOB aren't repeating, and there's room. An advance is refused exactly when it would pass the end of the clock or start too many rounds. A refused `repeat`, `stop` or `advance` changes nothing.
-- **Urgent replies.** A finished urgent reply waits only for a reply that's already on the air (even one that could have waited for it), for another urgent one, or because going next would make another reply late. In that last case, the link is left unused only while the job that's first in line is still running.
-- **Reasons.** `urgent` is given just to urgent replies. A `burst` reply leaves just as the radio's last use ends, and an `awake` one within the tail after it. So a reply that isn't urgent wakes the radio only if its booking has come, or it's first in line and in an urgent one's way.
+- **Limits on repeats.** A repeat is accepted exactly when its call would be, its APP and JOB aren't repeating, and there's room for one more and for its load. In any span of time, a round for each whole period of every running repeat fits on the link. An advance is refused exactly when it would pass the end of the clock or start too many rounds. A refused `repeat`, `stop` or `advance` changes nothing.
+- **Urgent replies.** A finished urgent reply waits only for a reply that's already on the air, for another urgent one, or because going next would make another reply late. In that last case, the link is left unused only while the job that's first in line is still running.
+- **Making way.** No reply starts as `burst`, `awake`, `due_soon` or `full` if a waiting urgent call's job would finish while it's on the air, and all the others could follow that urgent reply in time. One that leaves for another reason may still delay it.
+- **A full phone.** While 900 or more calls are waiting, the link is left unused only if each finished reply would make another late, or has to make way for an urgent one.
+- **Replies that are due soon.** With the same two exceptions, the link isn't left unused while a finished reply's booking starts within the radio's present tail. None leaves as `due_soon` until a limit has passed. Both are proved for the choice of one reply, and only tested for a whole advance.
+- **Reasons.** `urgent` is given just to urgent replies. A `burst` reply leaves just as the radio's last use ends, and an `awake` or `due_soon` one within the tail after it. So a reply that isn't urgent wakes the radio only if its booking has come, it's first in line and in an urgent one's way, or 900 or more calls are waiting.
 - **The `linger` limit.** No reply leaves as `awake` once the limit has passed, counted from when the radio last woke or the phone last used it. Replies that leave for other reasons can still keep the radio awake. `linger` changes nothing but the setting, which is off at first. `radio` and `finish` keep it, and that the other commands do is only tested.
 - **Energy.** In both bills, the apps' shares add up to the microjoule to the cost of the radio's wakeups, air time and idle time. There's a wakeup for the first use and after each pause that's longer than the tail, and no other. The idle time after every burst is counted, including the last.
 - **The comparison.** Both bills have the same radio, the same apps and every accepted call's reply. In both, the phone uses the radio just for each accepted `call`, `repeat` and `stop`, and not for a later round. The timed bill has each reply when it left, or if it's still waiting, at a time that meets its deadline. The other hands each to the link as its job finishes. Neither has a refused call or a skipped round, so a `linger` limit that causes those changes both bills.
 
 ## What's only tested
-- That a held reply takes each chance that "When a reply leaves" describes, which goes first when several could, and where a new booking goes in the order.
+- That a held reply takes each other chance that "When a reply leaves" describes, which goes first when several could, and where a new booking goes in the order.
 - That a `linger` limit holds no reply until it has passed, and that none is held for one when there's no limit.
 - Which app pays what, and that a report has the waiting replies at just the times that they'd leave.
 - That splitting an advance changes nothing but the `now` lines, and that a reply can leave just after the rounds at an advance's last millisecond.
 - The numbers in the `rounds` lines.
-- Which refusal a command or a round gets, the parsing and printing of lines, the bodies, the ten-minute limit, and that a connection passes each command to its phone and sends back the answer.
+- Which refusal a command or a round gets, the parsing and printing of lines, which bad lines close a connection, the bodies, the ten-minute limit, and that a connection passes each command to its phone and sends back the answer.
 - That connections don't affect each other.
 
-For these, generated sessions are compared with plain models that step through every millisecond. Some run through the real server on a simulated network, alone and three at once, and every byte of the answers has to match. Their jobs, replies and radios are small, so the limits have tests written by hand, and test/run.stet takes the largest sizes through the built program.
+For these, generated sessions are compared with plain models that step through every millisecond. Some run through the real server on a simulated network, alone and three at once, and every byte of the answers has to match. Others run on a phone with about 900 calls waiting. Their jobs, replies and radios are small, so the limits have tests written by hand, and test/run.stet takes the largest sizes through the built program.
 
 Overflow and indexes are checked at run time, where the compiler hasn't ruled a fault out. Nothing proves that a command ends without a panic, which would close its own connection.
 

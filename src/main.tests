@@ -1198,3 +1198,20 @@ test "past the limit, a reply whose booking has come leaves for its deadline" wi
     now 3001
     """)
 }
+
+// This is the open question in NOTES.md.
+test "a reply whose booking has come doesn't make way for an urgent one" with scenarios {
+  expect_dialog("""
+    > call a j 30000 10000000 55000
+    accepted 1 deadline=55000
+    > call b j 0 15000000 55500
+    accepted 2 deadline=55500
+    > call c j 31000 100 urgent
+    accepted 3 deadline=40001
+    > finish
+    reply 2 b j bytes=15000000 sent=0 arrives=15000 held=0 why=burst
+    reply 1 a j bytes=10000000 sent=30000 arrives=40000 held=0 why=deadline
+    reply 3 c j bytes=100 sent=40000 arrives=40001 held=9000 why=urgent
+    now 40001
+    """)
+}
