@@ -1,10 +1,5 @@
 # Notes
 
-## Open questions about the spec
-- **Should a reply whose booking has come also make way for an urgent one?** Here it doesn't. The ticket's rule names `burst`, `awake`, `full` and `due_soon`, and bookings aren't reordered, so rule 13 takes a reply that leaves as `deadline` or `before_urgent` as one that can't be held. But it may be booked early only to keep an urgent promise, and have time to follow.
-  - After `call a j 30000 10000000 55000`, `call b j 0 15000000 55500` and `call c j 31000 100 urgent`, a's reply leaves at 30000 as `deadline`. c's waits 9 s, though a's could have followed it.
-  - Making way can then make the wait longer, though never past the promise. After `call a j 0 12000000 41000`, `call b j 0 9000000 urgent`, `call c j 15000 8000000 38000`, `call d j 3000 5000000 18000` and `call e j 28000 2000000 urgent`, c's reply is held for e's at 26000, and leaves at 27000 as `deadline`. So e's waits 7 s, where it would have waited 6.
-
 ## Rules that must always hold
 1. If the server accepted my call, the whole reply arrives by the deadline that it accepted.
 2. My urgent reply is never held for company. It waits only for a reply that's on the air, or while going next would make another reply late, with the others kept in their order.
@@ -18,7 +13,7 @@
 10. `linger` is no use of the radio, and the bill for sending at once takes no notice of the limit.
 11. If I never set a limit, no reply is held for one.
 12. The running repeats never need more than the link can carry.
-13. A reply that could be held never starts ahead of my accepted urgent one and delays it, if all could follow mine in time.
+13. A reply that could be held never starts ahead of my accepted urgent one and delays it, if all could follow mine in time. The owner has decided that one which leaves as `deadline` or `before_urgent` doesn't make way.
 14. While 900 or more calls are waiting, no finished reply is held for company or for a limit.
 
 ## Decided by the owner

@@ -130,7 +130,7 @@ The figures are for the default radio.
 - **A large reply that a limit held can delay or refuse later calls, even on a quiet phone.** After `linger 2000` and `call pod fetch 3000 16000000 60000`, that reply is on the air from 44000 to 60000. At 45000, an urgent call waits 15 s, and one that can wait only 2 s is refused.
 - **A reply counts at its booking until it leaves,** so even an uncrowded link can refuse a call that would fit after `advance 0`. That happens to `call c j 55000 100 60000`, after `call a j 50000 100 urgent` and `call b j 0 16000000 70000`.
 - **Holding a large reply has cost 42% more than sending at once.** `call a j 14000 100 urgent`, `call b j 0 16000000 46000`, `advance 9000` and `call c j 8000 100 urgent` take 54.5 J against 38.5 J.
-- **A reply whose booking has come doesn't make way for an urgent one,** even if it has time to follow. NOTES.md has examples.
+- **A reply whose booking has come doesn't make way for an urgent one,** even if it has time to follow. After `call a j 30000 10000000 55000`, `call b j 0 15000000 55500` and `call c j 31000 100 urgent`, a's reply leaves at 30000 as `deadline`, and c's waits 9 s for it.
 
 ## What's proved
 The proofs are about one phone, from a parsed command to the replies, rounds and bills that it returns. They hold under any `linger` limit. A call here may be a round.

@@ -1199,7 +1199,7 @@ test "past the limit, a reply whose booking has come leaves for its deadline" wi
     """)
 }
 
-// This is the open question in NOTES.md.
+// This is one of README.md's known gaps.
 test "a reply whose booking has come doesn't make way for an urgent one" with scenarios {
   expect_dialog("""
     > call a j 30000 10000000 55000
