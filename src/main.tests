@@ -1,15 +1,11 @@
 // These tests run the real main on a simulated network, and check what a client sees.
 import tasks
 import server/scenarios { checkpoint, send_sigterm, write_bytes, write_bytes_until }
+import ./scenes/client { answers_but_now, expect_dialog, in_steps, percent_saved, send }
 import ./server_model { Exchange, PollingScript, Script }
 
-fn with_server(scenario: fn()) {
+pub fn with_server(scenario: fn()) {
   scenarios.run(main, settings: ["--listen", "127.0.0.1:8090"], scenario)
-}
-
-// Sends lines on the named connection, which stays open, and returns the lines that come back.
-fn send(connection: Str, lines: Str) -> Text {
-  write_bytes(connection, "{lines}\n", 1s).bytes().utf8_lossy().trim_suffix("\n")
 }
 
 test "each connection has a clock of its own" with scenarios {
@@ -166,45 +162,6 @@ test "a refusal names the shortest wait, which is then accepted" with scenarios 
   })
 }
 
-test "a call with bad arguments gets the usage" with scenarios {
-  with_server(() => {
-    long = "n".repeat(33)
-    bad = [
-      "a b 1 1",
-      "a b 1 1 soon",
-      "a b 1 16777217 9",
-      "a=1 b 1 1 9",
-      "a é 1 1 9",
-      "{long} b 1 1 9",
-    ]
-    for arguments in bad {
-      expect send("a", "call {arguments}")
-        == "error usage: call APP JOB WORK_MS BYTES WAIT_MS|urgent"
-    }
-
-    expect send("a", "finish 1\nbodies\nfinish")
-      == "error usage: finish\nerror usage: bodies on|off\nnow 0"
-  })
-}
-
-test "each limit on a line is accepted, and one more isn't" with scenarios {
-  with_server(() => {
-    most = [10_000_000, 100_000, 100_000, 3_600_000, 10_000_000]
-    expect send("a", "radio {most.map(number => "{number}").join(" ")}") == "ok"
-    for over in 0..most.size {
-      numbers = List.filled_by(most.size, i => "{most[i] + if i == over { 1 } else { 0 }}")
-      expect send("a", "radio {numbers.join(" ")}")
-        == "error usage: radio WAKE_UJ ACTIVE_MW IDLE_MW TAIL_MS BYTES_PER_MS"
-    }
-
-    name = "Az09_-.".pad_end(32, 'x')
-    expect send("a", "call {name} {name} 99999999998 16777216 100000000000")
-      == "accepted 1 deadline=100000000000"
-    expect send("a", "advance ".pad_end(256, '0')) == "now 0"
-    expect send("a", "advance ".pad_end(257, '0')) == "error line too long"
-  })
-}
-
 test "a call past a phone's limits is refused, and is on neither bill" with scenarios {
   with_server(() => {
     _ = send("a", "bodies off")
@@ -326,35 +283,6 @@ test "the clock can't run past its end" with scenarios {
   })
 }
 
-test "bad arguments get the usage, and change nothing" with scenarios {
-  with_server(() => {
-    for arguments in ["", "-1", "1.5", "1 2", "100000000001", "99999999999999999999"] {
-      expect send("a", "advance {arguments}") == "error usage: advance MS"
-    }
-
-    expect send("a", "advance 1") == "now 1"
-  })
-}
-
-test "a blank line is ignored" with scenarios {
-  with_server(() => {
-    expect send("a", "advance 1\n\n \r\nadvance 1") == "now 1\nnow 2"
-  })
-}
-
-test "a first line that isn't a command, or is too long, closes the connection" with scenarios {
-  with_server(() => {
-    unknown = write_bytes("a", "hello\nadvance 1\n", 1s)
-    expect unknown.bytes() == "error not a command\n" and unknown.is_closed()
-
-    not_text = write_bytes("c", concat(["advance ", [0xff], "\n"]), 1s)
-    expect not_text.bytes() == "error not a command\n" and not_text.is_closed()
-
-    long = write_bytes("b", "advance {"0".repeat(300)}\n", 1s)
-    expect long.bytes() == "error line too long\n" and long.is_closed()
-  })
-}
-
 test "a shutdown doesn't wait for an idle client" with scenarios {
   with_server(() => {
     expect send("a", "advance 1") == "now 1"
@@ -362,19 +290,6 @@ test "a shutdown doesn't wait for an idle client" with scenarios {
     send_sigterm()
     expect since.exit_codes() == [0]
     expect checkpoint().at - since.at < 1000
-  })
-}
-
-// Sends each line that begins with `>` on a new connection, and expects the lines below it.
-fn expect_dialog(dialog: Str) {
-  with_server(() => {
-    var seen = ""
-    expect send("a", "bodies off") == "ok"
-    for line in dialog.lines() {
-      if line.strip_prefix("> ") is some(command) { seen.add("{line}\n{send("a", command)}\n") }
-    }
-
-    expect seen == "{dialog}\n"
   })
 }
 
@@ -437,28 +352,6 @@ test "a round counts toward the waiting calls, and is skipped until there's room
       "now 1002",
     ]
     expect send("a", "call b j 0 0 urgent") == "refused too_many_calls"
-  })
-}
-
-test "a repeat with bad arguments gets the usage, and the longest period is allowed"
-    with scenarios {
-  with_server(() => {
-    bad = [
-      "",
-      "5",
-      "a j 0 1 9",
-      "a j 0 1 9 0",
-      "a j 0 1 9 urgent",
-      "a j 0 1 9 5 5",
-      "a=1 j 0 1 9 5",
-      "a j 0 1 9 100000000001",
-    ]
-    for arguments in bad {
-      expect send("a", "repeat {arguments}")
-        == "error usage: repeat APP JOB WORK_MS BYTES WAIT_MS|urgent PERIOD_MS"
-    }
-
-    expect send("a", "repeat a j 0 1 9 100000000000") == "accepted 1 deadline=9"
   })
 }
 
@@ -683,17 +576,6 @@ test "every line of a generated session with repeats gets the model's answer" (
   })
 }
 
-// Returns the answers, apart from the `now` lines.
-fn answers_but_now(connection: Str, lines: [Text]) -> List<Text> {
-  send(connection, lines.join("\n"))
-    .lines()
-    .filter_map(line => if line.starts_with("now ") { none } else { Text(line) })
-}
-
-fn in_steps(elapsed: Int, step: Int) -> List<Text> {
-  List.filled(elapsed / step, Text("advance {step}")) + ["advance {elapsed % step}"]
-}
-
 type StepSize = Int where 1 <= it <= 9
 
 test "splitting an advance among rounds changes nothing but the now lines" (
@@ -714,12 +596,6 @@ test "splitting an advance among rounds changes nothing but the now lines" (
     expect answers_but_now("split", split)
       == answers_but_now("whole", exchanges.map(each => each.line))
   })
-}
-
-// The answers have to end with a report, whose total is as timed, then at once, then saved.
-fn percent_saved(answers: [Text]) -> F64 {
-  energies = answers[answers.size - 1].words().filter_map(word => word.cut('=').1?.to_float())
-  100.0 * energies[2] / energies[1]
 }
 
 test "a day of seven polling apps saves most of its energy, however it's split" with scenarios {
@@ -859,27 +735,6 @@ test "a new radio keeps the limit, and only an accepted stop starts the count ag
     """)
 }
 
-test "a bad limit gets the usage and changes nothing, and linger doesn't use the radio"
-    with scenarios {
-  with_server(() => {
-    expect send("b", "bodies off\nlinger 0") == "ok\nok"
-    for line in ["linger", "linger on", "linger -1", "linger 5 5", "linger 100000000001"] {
-      for connection in ["a", "b"] {
-        expect send(connection, line) == "error usage: linger MS|off"
-      }
-    }
-
-    expect send("b", "call a j 1 1 60000\nfinish").ends_with("why=deadline\nnow 60000")
-    expect send("a", "linger 100000000000\nreport\nradio 300000 1700 1000 5000 1000") == """
-      ok
-      radio timed wakeups=0 active_ms=0 idle_ms=0
-      radio immediate wakeups=0 active_ms=0 idle_ms=0
-      total timed_mj=0.000 immediate_mj=0.000 saved_mj=0.000
-      ok
-      """
-  })
-}
-
 test "past the limit, an urgent reply isn't held, and held ones join its burst" with scenarios {
   expect_dialog("""
     > linger 2000
@@ -946,79 +801,6 @@ test "a limit lets thirty busy apps save most of their energy, however the hour 
     // The bill for sending at once is the same.
     expect whole[whole.size - 2] == unlimited[unlimited.size - 2]
     expect whole[whole.size - 2].starts_with("radio immediate ")
-  })
-}
-
-test "once a call is accepted, a line that isn't a command loses nothing" with scenarios {
-  expect_dialog("""
-    > call a j 30000 1000 60000
-    accepted 1 deadline=60000
-    > Report
-    error not a command
-    > # a comment
-    error not a command
-    > finish
-    reply 1 a j bytes=1000 sent=59999 arrives=60000 held=29999 why=deadline
-    now 60000
-    > Report
-    error not a command
-    > advance 1
-    now 60001
-    """)
-}
-
-test "once a repeat is accepted, only a line that's too long closes the connection" with scenarios {
-  with_server(() => {
-    expect send("a", "repeat a j 30000 1000 60000 90000") == "accepted 1 deadline=60000"
-
-    not_text = write_bytes("a", concat(["call caf", [0xe9], " j 0 1 9\n"]), 1s)
-    expect not_text.bytes() == "error not a command\n" and not not_text.is_closed()
-    for line in ["GET / HTTP/1.1", "x".repeat(256)] {
-      expect send("a", "{line}\nadvance 0") == "error not a command\nnow 0"
-    }
-
-    long = write_bytes("a", "{"x".repeat(257)}\n", 1s)
-    expect long.bytes() == "error line too long\n" and long.is_closed()
-  })
-}
-
-test "if no call was accepted, a line that isn't a command still closes the connection"
-    with scenarios {
-  with_server(() => {
-    expect send("a", "bodies off\nlinger 5\nadvance 1\ncall a j 9 1 1")
-      == "ok\nok\nnow 1\nrefused too_soon shortest_wait=10"
-    slip = write_bytes("a", "Report\nadvance 1\n", 1s)
-    expect slip.bytes() == "error not a command\n" and slip.is_closed()
-  })
-}
-
-type Slip = List<u8> where it.size <= 256
-
-const command_names: List<Text> = [
-  "call", "repeat", "stop", "advance", "finish", "report", "radio", "linger", "bodies",
-]
-
-// Any bytes will do, so long as they make one line that's neither blank nor a command.
-fn as_bad_line(slip: Slip) -> List<u8> {
-  line = slip.filter(byte => byte != '\n')
-  name = line.words().first() else return copy "?".bytes
-  if command_names.any(each => name == each) { line.upper_ascii() } else { line }
-}
-
-test "after the first accepted call, a bad line anywhere in a session changes no other answer" (
-  script: PollingScript,
-  slips: [Slip; 3],
-) with scenarios {
-  with_server(() => {
-    var has_call = false
-    for i, Exchange { line, answer } in script.exchanges() {
-      expect send("a", line) == answer
-      has_call = has_call or answer.starts_with("accepted ")
-      if not has_call { continue }
-
-      response = write_bytes("a", concat([as_bad_line(slips[i % slips.size]), "\n"]), 1s)
-      expect response.bytes() == "error not a command\n" and not response.is_closed()
-    }
   })
 }
 
