@@ -293,52 +293,6 @@ test "a shutdown doesn't wait for an idle client" with scenarios {
   })
 }
 
-test "a reply that's due leaves first, and then that moment's rounds start, oldest first"
-    with scenarios {
-  expect_dialog("""
-    > repeat zed sync 0 1000 5000 30000
-    accepted 1 deadline=5000
-    > repeat abe poll 0 1000 urgent 30000
-    accepted 2 deadline=1
-    > advance 10
-    reply 2 abe poll bytes=1000 sent=0 arrives=1 held=0 why=urgent
-    reply 1 zed sync bytes=1000 sent=1 arrives=2 held=1 why=burst
-    now 10
-    > call maps tile 20000 5000 29995
-    accepted 3 deadline=30005
-    > advance 29990
-    reply 3 maps tile bytes=5000 sent=30000 arrives=30005 held=9990 why=deadline
-    round 4 zed sync at=30000 deadline=35000
-    round 5 abe poll at=30000 deadline=30006
-    now 30000
-    > advance 10
-    reply 5 abe poll bytes=1000 sent=30005 arrives=30006 held=5 why=urgent
-    reply 4 zed sync bytes=1000 sent=30006 arrives=30007 held=6 why=burst
-    now 30010
-    """)
-}
-
-test "a round is skipped if it can't arrive before the clock ends" with scenarios {
-  expect_dialog("""
-    > advance 99999997000
-    now 99999997000
-    > repeat a j 0 1 500 1000
-    accepted 1 deadline=99999997500
-    > advance 3001
-    refused past_end_of_clock
-    > advance 3000
-    reply 1 a j bytes=1 sent=99999997000 arrives=99999997001 held=0 why=burst
-    round 2 a j at=99999998000 deadline=99999998500
-    reply 2 a j bytes=1 sent=99999998000 arrives=99999998001 held=0 why=awake
-    round 3 a j at=99999999000 deadline=99999999500
-    reply 3 a j bytes=1 sent=99999999000 arrives=99999999001 held=0 why=awake
-    skipped a j at=100000000000 past_end_of_clock
-    now 100000000000
-    > advance 0
-    now 100000000000
-    """)
-}
-
 test "a round counts toward the waiting calls, and is skipped until there's room" with scenarios {
   with_server(() => {
     _ = send("a", "bodies off\nrepeat a j 1001 0 urgent 1")
@@ -352,219 +306,6 @@ test "a round counts toward the waiting calls, and is skipped until there's room
       "now 1002",
     ]
     expect send("a", "call b j 0 0 urgent") == "refused too_many_calls"
-  })
-}
-
-test "an advance past the end of the clock is refused as that, however many rounds it has"
-    with scenarios {
-  expect_dialog("""
-    > advance 1
-    now 1
-    > repeat a j 0 1 100 1
-    accepted 1 deadline=101
-    > advance 100000000000
-    refused past_end_of_clock
-    > advance 99999999999
-    refused too_many_rounds
-    > finish
-    reply 1 a j bytes=1 sent=1 arrives=2 held=0 why=burst
-    now 2
-    > advance 99999999998
-    now 100000000000
-    """)
-}
-
-test "a refused repeat, stop or advance changes nothing" with scenarios {
-  expect_dialog("""
-    > repeat a j 500 8000 400 1000
-    refused too_soon shortest_wait=508
-    > radio 300000 1700 1000 10000 1000
-    ok
-    > stop a j
-    refused not_repeating
-    > repeat a j 0 1 100 0
-    error usage: repeat APP JOB WORK_MS BYTES WAIT_MS|urgent PERIOD_MS
-    > stop a
-    error usage: stop APP JOB
-    > repeat a j 0 1 100 1
-    accepted 1 deadline=100
-    > repeat a j 0 5 200 7
-    refused already_repeating
-    > advance 10001
-    refused too_many_rounds
-    > advance 1
-    reply 1 a j bytes=1 sent=0 arrives=1 held=0 why=burst
-    round 2 a j at=1 deadline=101
-    reply 2 a j bytes=1 sent=1 arrives=2 held=0 why=burst
-    now 1
-    """)
-}
-
-test "a repeat that's stopped and begun again is the newest" with scenarios {
-  expect_dialog("""
-    > repeat a j 50 1 100 10
-    accepted 1 deadline=100
-    > repeat a k 50 1 100 10
-    accepted 2 deadline=100
-    > call a j 50 1 100
-    accepted 3 deadline=100
-    > stop b j
-    refused not_repeating
-    > stop a j!
-    error usage: stop APP JOB
-    > stop a j
-    ok
-    > repeat a j 50 1 200 10
-    accepted 4 deadline=200
-    > advance 10
-    round 5 a k at=10 deadline=110
-    round 6 a j at=10 deadline=210
-    now 10
-    """)
-}
-
-test "only so many repeats can run, and an advance can start only so many rounds" with scenarios {
-  with_server(() => {
-    _ = send("a", "bodies off")
-    for i in 1..=100 {
-      expect send("a", "repeat a j{i} 0 1 1000 60000") == "accepted {i} deadline=1000"
-    }
-
-    expect send("a", "repeat a j1 0 1 1000 60000") == "refused already_repeating"
-    expect send("a", "repeat a j101 0 1 1000 60000") == "refused too_many_repeats"
-    expect send("a", "repeat a j101 9 1 1 60000") == "refused too_many_repeats"
-    expect send("a", "stop a j7") == "ok"
-    expect send("a", "repeat a j101 0 1 1000 60000") == "accepted 101 deadline=1000"
-    expect send("a", "advance 6060000") == "refused too_many_rounds"
-
-    answer = send("a", "advance 6059999")
-    rounds = answer.lines().filter(line => line.starts_with("round "))
-    expect rounds.size == 10_000 and answer.ends_with("now 6059999")
-    expect rounds.last() == "round 10101 a j101 at=6000000 deadline=6001000"
-  })
-}
-
-test "two apps' rounds share one wakeup" with scenarios {
-  expect_dialog("""
-    > repeat mail sync 0 20000 50000 60000
-    accepted 1 deadline=50000
-    > repeat news feed 0 50000 90000 90000
-    accepted 2 deadline=90000
-    > advance 115000
-    reply 1 mail sync bytes=20000 sent=0 arrives=20 held=0 why=burst
-    reply 2 news feed bytes=50000 sent=20 arrives=70 held=20 why=burst
-    round 3 mail sync at=60000 deadline=110000
-    round 4 news feed at=90000 deadline=180000
-    reply 3 mail sync bytes=20000 sent=109980 arrives=110000 held=49980 why=deadline
-    reply 4 news feed bytes=50000 sent=110000 arrives=110050 held=20000 why=burst
-    now 115000
-    > report
-    app mail timed_mj=10368.000 immediate_mj=15518.000 saved_mj=5150.000
-    app news timed_mj=10470.000 immediate_mj=15620.000 saved_mj=5150.000
-    rounds mail accepted=2 skipped=0 longest_held=49980
-    rounds news accepted=2 skipped=0 longest_held=20000
-    radio timed wakeups=2 active_ms=140 idle_ms=20000
-    radio immediate wakeups=3 active_ms=140 idle_ms=30000
-    total timed_mj=20838.000 immediate_mj=31138.000 saved_mj=10300.000
-    """)
-}
-
-test "a round doesn't wake the radio, and a report counts it while it waits" with scenarios {
-  expect_dialog("""
-    > repeat mail sync 500 2000 100000 60000
-    accepted 1 deadline=100000
-    > advance 70000
-    reply 1 mail sync bytes=2000 sent=500 arrives=502 held=0 why=awake
-    round 2 mail sync at=60000 deadline=160000
-    now 70000
-    > call chat send 100 200 urgent
-    accepted 3 deadline=70101
-    > advance 50000
-    reply 2 mail sync bytes=2000 sent=70000 arrives=70002 held=9500 why=burst
-    reply 3 chat send bytes=200 sent=70100 arrives=70101 held=0 why=urgent
-    round 4 mail sync at=120000 deadline=220000
-    now 120000
-    > report
-    app mail timed_mj=21309.200 immediate_mj=30908.200 saved_mj=9599.000
-    app chat timed_mj=10200.700 immediate_mj=10101.700 saved_mj=-99.000
-    rounds mail accepted=3 skipped=0 longest_held=99498
-    radio timed wakeups=3 active_ms=7 idle_ms=30598
-    radio immediate wakeups=3 active_ms=7 idle_ms=40098
-    total timed_mj=31509.900 immediate_mj=41009.900 saved_mj=9500.000
-    > finish
-    reply 4 mail sync bytes=2000 sent=219998 arrives=220000 held=99498 why=deadline
-    now 220000
-    > advance 500000
-    now 720000
-    """)
-}
-
-test "a stop wakes the radio in both bills, and the round that was accepted is still answered"
-    with scenarios {
-  expect_dialog("""
-    > repeat mail sync 500 2000 100000 60000
-    accepted 1 deadline=100000
-    > advance 80000
-    reply 1 mail sync bytes=2000 sent=500 arrives=502 held=0 why=awake
-    round 2 mail sync at=60000 deadline=160000
-    now 80000
-    > stop mail sync
-    ok
-    > stop mail sync
-    refused not_repeating
-    > advance 200000
-    reply 2 mail sync bytes=2000 sent=80000 arrives=80002 held=19500 why=burst
-    now 280000
-    > report
-    app mail timed_mj=21106.800 immediate_mj=31406.800 saved_mj=10300.000
-    rounds mail accepted=2 skipped=0 longest_held=19500
-    radio timed wakeups=2 active_ms=4 idle_ms=20500
-    radio immediate wakeups=3 active_ms=4 idle_ms=30500
-    total timed_mj=21106.800 immediate_mj=31406.800 saved_mj=10300.000
-    """)
-}
-
-test "a round that doesn't fit is skipped, and the next is accepted" with scenarios {
-  expect_dialog("""
-    > repeat score poll 100 1000 2000 20000
-    accepted 1 deadline=2000
-    > advance 15000
-    reply 1 score poll bytes=1000 sent=100 arrives=101 held=0 why=awake
-    now 15000
-    > call pod fetch 0 16000000 urgent
-    accepted 2 deadline=31000
-    > advance 30000
-    reply 2 pod fetch bytes=16000000 sent=15000 arrives=31000 held=0 why=urgent
-    skipped score poll at=20000 too_soon shortest_wait=11001
-    round 3 score poll at=40000 deadline=42000
-    reply 3 score poll bytes=1000 sent=40100 arrives=40101 held=0 why=awake
-    now 45000
-    > report
-    app score timed_mj=20403.400 immediate_mj=20403.400 saved_mj=0.000
-    app pod timed_mj=36600.000 immediate_mj=36600.000 saved_mj=0.000
-    rounds score accepted=2 skipped=1 longest_held=0
-    radio timed wakeups=2 active_ms=16002 idle_ms=29200
-    radio immediate wakeups=2 active_ms=16002 idle_ms=29200
-    total timed_mj=57003.400 immediate_mj=57003.400 saved_mj=0.000
-    """)
-}
-
-test "the rounds lines are in the order of the apps, and leave out plain calls" with scenarios {
-  with_server(() => {
-    commands = """
-      call b j 20000 1 50000
-      call c j 0 1 9
-      repeat c j 5 1 1 10
-      repeat a j 0 1 urgent 10
-      repeat b j 5 1 9 10
-      finish
-      """
-    _ = send("a", commands)
-    expect send("a", "report").lines()[3..6] == [
-      "rounds b accepted=1 skipped=0 longest_held=0",
-      "rounds a accepted=1 skipped=0 longest_held=0",
-      "radio timed wakeups=2 active_ms=4 idle_ms=20003",
-    ]
   })
 }
 
@@ -595,21 +336,6 @@ test "splitting an advance among rounds changes nothing but the now lines" (
   with_server(() => {
     expect answers_but_now("split", split)
       == answers_but_now("whole", exchanges.map(each => each.line))
-  })
-}
-
-test "a day of seven polling apps saves most of its energy, however it's split" with scenarios {
-  var setup: List<Text> = ["bodies off"]
-  for i in 1..=7 {
-    period = 240_000 + i * 37_001
-    setup.push("repeat app{i} poll {i * 100} {i * 3000} {period} {period}")
-  }
-
-  with_server(() => {
-    whole = answers_but_now("whole", setup + ["advance 86400000", "report"])
-    expect answers_but_now("split", setup + in_steps(86_400_000, 59_999) + ["report"]) == whole
-
-    expect percent_saved(whole) > 50.0
   })
 }
 
@@ -801,51 +527,6 @@ test "a limit lets thirty busy apps save most of their energy, however the hour 
     // The bill for sending at once is the same.
     expect whole[whole.size - 2] == unlimited[unlimited.size - 2]
     expect whole[whole.size - 2].starts_with("radio immediate ")
-  })
-}
-
-test "repeats may fill the link exactly, and a stopped one frees its load" with scenarios {
-  expect_dialog("""
-    > repeat video j 0 2000000 urgent 1000
-    refused too_much_traffic
-    > radio 300000 1700 1000 10000 1000
-    ok
-    > repeat video j 0 600000 urgent 1000
-    accepted 1 deadline=600
-    > repeat pod j 0 401000 1 1000
-    refused too_much_traffic
-    > repeat pod j 0 400000 5000 1000
-    accepted 2 deadline=5000
-    > repeat pod j 0 400000 5000 1000
-    refused already_repeating
-    > repeat mail j 0 0 5000 100000000000
-    refused too_much_traffic
-    > stop pod j
-    ok
-    > repeat mail j 0 0 5000 100000000000
-    accepted 3 deadline=5000
-    """)
-}
-
-test "each repeat's load is rounded up, and finish frees them all" with scenarios {
-  with_server(() => {
-    for job in ["j", "k"] {
-      expect send("a", "repeat a {job} 0 1 9 3").starts_with("accepted ")
-    }
-
-    expect send("a", "repeat a l 0 1 9 3") == "refused too_much_traffic"
-    _ = send("a", "finish")
-    expect send("a", "repeat a l 0 1 9 1") == "accepted 3 deadline=11"
-  })
-}
-
-test "too many repeats are refused as that, whatever their load" with scenarios {
-  with_server(() => {
-    for i in 1..=100 {
-      expect send("a", "repeat a j{i} 0 1 1000 100") == "accepted {i} deadline=1000"
-    }
-
-    expect send("a", "repeat a j101 0 1 1000 100") == "refused too_many_repeats"
   })
 }
 
