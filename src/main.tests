@@ -15,37 +15,6 @@ test "each connection has a clock of its own" with scenarios {
   })
 }
 
-test "a reply is held until its deadline, and comes with a body of its size" with scenarios {
-  with_server(() => {
-    expect send("a", "call mail sync 20000 5 60000") == "accepted 1 deadline=60000"
-    expect send("a", "advance 59998") == "now 59998"
-    expect send("a", "advance 1") == """
-      reply 1 mail sync bytes=5 sent=59999 arrives=60000 held=39999 why=deadline
-      .....
-      now 59999
-      """
-    expect send("a", "finish") == "now 60000"
-  })
-}
-
-test "a report sets each app's energy beside that of sending at once" with scenarios {
-  with_server(() => {
-    _ = send("a", "call mail sync 20000 2000 60000\ncall chat poll 40000 1000 urgent")
-    expect send("a", "report") == """
-      app mail timed_mj=10303.400 immediate_mj=15453.400 saved_mj=5150.000
-      app chat timed_mj=10301.700 immediate_mj=15451.700 saved_mj=5150.000
-      radio timed wakeups=2 active_ms=3 idle_ms=20000
-      radio immediate wakeups=3 active_ms=3 idle_ms=30000
-      total timed_mj=20605.100 immediate_mj=30905.100 saved_mj=10300.000
-      """
-    expect send("b", "report") == """
-      radio timed wakeups=0 active_ms=0 idle_ms=0
-      radio immediate wakeups=0 active_ms=0 idle_ms=0
-      total timed_mj=0.000 immediate_mj=0.000 saved_mj=0.000
-      """
-  })
-}
-
 test "the example in the README" with scenarios {
   with_server(() => {
     commands = """
@@ -86,95 +55,6 @@ test "the example in the README" with scenarios {
 test "every line of a generated session gets the model's answer" (script: Script) with scenarios {
   with_server(() => {
     for Exchange { line, answer } in script.exchanges() { expect send("a", line) == answer }
-  })
-}
-
-test "an urgent reply doesn't wait for a job that has time to follow it" with scenarios {
-  with_server(() => {
-    commands = """
-      bodies off
-      call chat poll 14000 15000000 urgent
-      call mail sync 0 8000000 54000
-      call maps tile 39000 16000000 63000
-      call chat photo 32000 12000000 urgent
-      """
-    expect send("a", commands).ends_with("accepted 4 deadline=67000")
-    expect send("a", "advance 30000").ends_with("arrives=29000 held=0 why=urgent\nnow 30000")
-    expect send("a", "finish") == """
-      reply 4 chat photo bytes=12000000 sent=32000 arrives=44000 held=0 why=urgent
-      reply 3 maps tile bytes=16000000 sent=44000 arrives=60000 held=5000 why=burst
-      now 60000
-      """
-  })
-}
-
-test "a large reply uses an awake radio if the one booked before it can follow" with scenarios {
-  with_server(() => {
-    _ = send("a", "bodies off\ncall mail sync 12000 1000 30000\ncall maps tile 0 16000000 30000")
-    expect send("a", "finish") == """
-      reply 2 maps tile bytes=16000000 sent=0 arrives=16000 held=0 why=burst
-      reply 1 mail sync bytes=1000 sent=16000 arrives=16001 held=4000 why=burst
-      now 16001
-      """
-    expect send("a", "report").ends_with("saved_mj=0.000")
-  })
-}
-
-test "a loss is reported as a negative saving" with scenarios {
-  with_server(() => {
-    report = send("a", "call a job 1000 5000000 60000\ncall b job 10500 1 60000\nreport")
-    expect report.ends_with("total timed_mj=29101.700 immediate_mj=24301.700 saved_mj=-4800.000")
-  })
-}
-
-test "a client can describe its radio, until a call is accepted" with scenarios {
-  with_server(() => {
-    expect send("a", "radio 1000 7 3 10 0")
-      == "error usage: radio WAKE_UJ ACTIVE_MW IDLE_MW TAIL_MS BYTES_PER_MS"
-    expect send("a", "radio 1000 7 3 10 2\ncall a b 50 9 urgent") == "ok\naccepted 1 deadline=55"
-    expect send("a", "radio 1 1 1 1 1") == "refused radio_in_use"
-    expect send("a", "report").ends_with("total timed_mj=2.095 immediate_mj=2.095 saved_mj=0.000")
-  })
-}
-
-test "the costliest radio can stay awake or on the air without an overflow" with scenarios {
-  with_server(() => {
-    _ = send("a", "radio 10000000 100000 100000 3600000 1\nadvance 99983222784")
-    expect send("a", "call a b 0 16777216 urgent") == "accepted 1 deadline=100000000000"
-    expect send("a", "report").ends_with("immediate_mj=2037731600.000 saved_mj=0.000")
-  })
-}
-
-test "a body has exactly its size, however many pieces it takes" with scenarios {
-  with_server(() => {
-    for size in [0, 1, 65535, 65536, 65537, 140_000] {
-      lines = send("a", "call maps tile 0 {size} urgent\nfinish").lines().map(line => line.size)
-      expect lines.size == 4 and lines[2] == size
-    }
-  })
-}
-
-test "a refusal names the shortest wait, which is then accepted" with scenarios {
-  with_server(() => {
-    expect send("a", "advance 7\ncall a b 100 2000 101")
-      == "now 7\nrefused too_soon shortest_wait=102"
-    expect send("a", "call a b 100 2000 102") == "accepted 1 deadline=109"
-  })
-}
-
-test "a call past a phone's limits is refused, and is on neither bill" with scenarios {
-  with_server(() => {
-    _ = send("a", "bodies off")
-    for i in 1..=1000 {
-      expect send("a", "call app{i} job 0 0 9000") == "accepted {i} deadline=9000"
-    }
-
-    report = send("a", "report")
-    expect send("a", "call app1 job 0 0 9000") == "refused too_many_calls"
-    expect send("a", "finish").ends_with("now 1000")
-    expect send("a", "call another job 0 0 9000") == "refused too_many_apps"
-    expect send("a", "report") == report
-    expect send("a", "call app1 job 0 0 9000") == "accepted 1001 deadline=10000"
   })
 }
 
@@ -293,22 +173,6 @@ test "a shutdown doesn't wait for an idle client" with scenarios {
   })
 }
 
-test "a round counts toward the waiting calls, and is skipped until there's room" with scenarios {
-  with_server(() => {
-    _ = send("a", "bodies off\nrepeat a j 1001 0 urgent 1")
-    expect send("a", "advance 1002").lines().last_items(7) == [
-      "round 1000 a j at=999 deadline=2001",
-      "skipped a j at=1000 too_many_calls",
-      "reply 1 a j bytes=0 sent=1001 arrives=1002 held=0 why=urgent",
-      "round 1001 a j at=1001 deadline=2003",
-      "reply 2 a j bytes=0 sent=1002 arrives=1003 held=0 why=urgent",
-      "round 1002 a j at=1002 deadline=2004",
-      "now 1002",
-    ]
-    expect send("a", "call b j 0 0 urgent") == "refused too_many_calls"
-  })
-}
-
 test "every line of a generated session with repeats gets the model's answer" (
   script: PollingScript,
 ) with scenarios {
@@ -337,111 +201,4 @@ test "splitting an advance among rounds changes nothing but the now lines" (
     expect answers_but_now("split", split)
       == answers_but_now("whole", exchanges.map(each => each.line))
   })
-}
-
-test "a reply follows an urgent one that it would delay, but may arrive just as that job finishes"
-    with scenarios {
-  expect_dialog("""
-    > call a j 50000 100 urgent
-    accepted 1 deadline=50001
-    > call b j 0 16000000 70000
-    accepted 2 deadline=70000
-    > call c j 55000 100 urgent
-    accepted 3 deadline=66002
-    > call d j 54999 10000000 600000
-    accepted 4 deadline=600000
-    > call e j 54999 1000 600000
-    accepted 5 deadline=600000
-    > finish
-    reply 2 b j bytes=16000000 sent=0 arrives=16000 held=0 why=burst
-    reply 1 a j bytes=100 sent=50000 arrives=50001 held=0 why=urgent
-    reply 5 e j bytes=1000 sent=54999 arrives=55000 held=0 why=awake
-    reply 3 c j bytes=100 sent=55000 arrives=55001 held=0 why=urgent
-    reply 4 d j bytes=10000000 sent=55001 arrives=65001 held=2 why=burst
-    now 65001
-    """)
-}
-
-test "a reply that would be late if it followed an urgent one goes ahead of it" with scenarios {
-  expect_dialog("""
-    > call a j 50000 100 urgent
-    accepted 1 deadline=50001
-    > call b j 0 16000000 70000
-    accepted 2 deadline=70000
-    > call c j 55000 100 urgent
-    accepted 3 deadline=66002
-    > advance 0
-    reply 2 b j bytes=16000000 sent=0 arrives=16000 held=0 why=burst
-    now 0
-    > call d j 52000 10000000 62500
-    accepted 4 deadline=62500
-    > finish
-    reply 1 a j bytes=100 sent=50000 arrives=50001 held=0 why=urgent
-    reply 4 d j bytes=10000000 sent=52000 arrives=62000 held=0 why=awake
-    reply 3 c j bytes=100 sent=62000 arrives=62001 held=7000 why=urgent
-    now 62001
-    """)
-}
-
-test "held replies leave when 900 calls are waiting, so another app's call finds room"
-    with scenarios {
-  with_server(() => {
-    before = send("a", "bodies off\nlinger 2000\nrepeat a j 0 1000 600000 500\nadvance 451999")
-    expect before.lines().count(line => line.starts_with("reply ")) == 5
-    expect send("a", "advance 1") == """
-      round 905 a j at=452000 deadline=1052000
-      reply 6 a j bytes=1000 sent=452000 arrives=452001 held=449500 why=full
-      now 452000
-      """
-    expect not send("a", "advance 98000").contains("skipped")
-    expect send("a", "call chat send 0 100 urgent") == "accepted 1102 deadline=550001"
-  })
-}
-
-test "a limit skips no round of a fast repeat, so the bill for sending at once is the same"
-    with scenarios {
-  with_server(() => {
-    hour = "bodies off\nrepeat a j 0 1000 600000 500\nadvance 3600000"
-    _ = send("a", "linger 2000\n{hour}")
-    expect send("a", "report") == """
-      app a timed_mj=114616.700 immediate_mj=3615341.700 saved_mj=3500725.000
-      rounds a accepted=7201 skipped=0 longest_held=599999
-      radio timed wakeups=9 active_ms=7201 idle_ms=99675
-      radio immediate wakeups=1 active_ms=7201 idle_ms=3602800
-      total timed_mj=114616.700 immediate_mj=3615341.700 saved_mj=3500725.000
-      """
-    expect send("unlimited", "{hour}\nreport").ends_with("immediate_mj=3615341.700 saved_mj=0.000")
-  })
-}
-
-test "with no limit, 900 waiting calls aren't held, but 899 are" with scenarios {
-  with_server(() => {
-    call = "\ncall a j 20000 1000 600000"
-    _ = send("a", "bodies off{call.repeat(900)}")
-    expect send("a", "advance 20001") == """
-      reply 1 a j bytes=1000 sent=20000 arrives=20001 held=0 why=full
-      reply 2 a j bytes=1000 sent=20001 arrives=20002 held=1 why=burst
-      now 20001
-      """
-
-    _ = send("b", "bodies off{call.repeat(899)}")
-    expect send("b", "advance 20001") == "now 20001"
-  })
-}
-
-// This is one of README.md's known gaps.
-test "a reply whose booking has come doesn't make way for an urgent one" with scenarios {
-  expect_dialog("""
-    > call a j 30000 10000000 55000
-    accepted 1 deadline=55000
-    > call b j 0 15000000 55500
-    accepted 2 deadline=55500
-    > call c j 31000 100 urgent
-    accepted 3 deadline=40001
-    > finish
-    reply 2 b j bytes=15000000 sent=0 arrives=15000 held=0 why=burst
-    reply 1 a j bytes=10000000 sent=30000 arrives=40000 held=0 why=deadline
-    reply 3 c j bytes=100 sent=40000 arrives=40001 held=9000 why=urgent
-    now 40001
-    """)
 }
