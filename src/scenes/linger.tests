@@ -3,7 +3,7 @@ import server/scenarios
 import ../main { with_server }
 import ./client { answers_but_now, expect_dialog, in_steps, percent_saved }
 
-// ---- What the limit saves
+// ## What the limit saves
 
 test "with a limit, a fast repeat lets the radio sleep, and its rounds share one wakeup"
     with scenarios {
@@ -52,7 +52,7 @@ test "a limit lets thirty busy apps save most of their energy, however the hour 
   })
 }
 
-// ---- When it has passed
+// ## When it has passed
 
 test "a reply may leave just at the limit, another joins its burst, and the next is held"
     with scenarios {
@@ -149,7 +149,7 @@ test "a limit applies at once to a reply that's waiting, and the report goes by 
     """)
 }
 
-// ---- What still leaves after that
+// ## What still leaves after that
 
 test "past the limit, an urgent reply isn't held, and held ones join its burst" with scenarios {
   expect_dialog("""
