@@ -17,6 +17,7 @@ fn main() {
   check_longest_advance(port)
   check_most_held_by_limit(port)
   check_largest_reply(port)
+  check_unfinished_line(port)
 
   // On Windows, :term is a kill.
   stopped = exec.stop(server, :term, 10s)
@@ -144,4 +145,14 @@ fn check_largest_reply(port: net.Port) {
   client = net.connect("127.0.0.1", port)
   client.add("call maps tiles 0 16777216 urgent\nfinish\n".bytes)
   if receive(client, "now 16778\n").lines()[2].size != 16 << 20 { panic("wrong size of body") }
+}
+
+// A simulated client can't close just its sending side.
+fn check_unfinished_line(port: net.Port) {
+  client = net.connect("127.0.0.1", port)
+  client.add("bodies off\ncall a j 007 0003 urgent\nreport now\n".bytes)
+  _ = receive(client, "accepted 1 deadline=8\nerror usage: report\n")
+  client.add("finish".bytes)
+  Net.shutdown(client)
+  if client.next() is not none { panic("a last line with no newline was answered") }
 }

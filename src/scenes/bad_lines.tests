@@ -11,6 +11,21 @@ test "a blank line is ignored" with scenarios {
   })
 }
 
+test "a number may have leading zeros, and a line may have extra spaces or tabs" with scenarios {
+  lines: List<Text> = [
+    "call a j 007 0003 urgent",
+    " call a j 007 0003 urgent ",
+    "call\ta\tj\t007\t0003\turgent",
+    "call  a  j  007  0003  urgent",
+  ]
+  with_server(() => {
+    for i, line in lines {
+      expect send("phone-{i}", "bodies off\n{line}\nreport now")
+        == "ok\naccepted 1 deadline=8\nerror usage: report"
+    }
+  })
+}
+
 test "bad arguments get the usage, and change nothing" with scenarios {
   with_server(() => {
     for arguments in ["", "-1", "1.5", "1 2", "100000000001", "99999999999999999999"] {

@@ -1,7 +1,7 @@
 // Plain calls: which are accepted, when their replies leave, and their bodies.
 import server/scenarios
 import ../main { with_server }
-import ./client { send }
+import ./client { expect_dialog, send }
 
 test "a refusal names the shortest wait, which is then accepted" with scenarios {
   with_server(() => {
@@ -9,6 +9,23 @@ test "a refusal names the shortest wait, which is then accepted" with scenarios 
       == "now 7\nrefused too_soon shortest_wait=102"
     expect send("a", "call a b 100 2000 102") == "accepted 1 deadline=109"
   })
+}
+
+// This is one of README.md's known gaps.
+test "a reply counts at its booking until it leaves" with scenarios {
+  expect_dialog("""
+    > call a j 50000 100 urgent
+    accepted 1 deadline=50001
+    > call b j 0 16000000 70000
+    accepted 2 deadline=70000
+    > call c j 55000 100 60000
+    refused too_soon shortest_wait=66002
+    > advance 0
+    reply 2 b j bytes=16000000 sent=0 arrives=16000 held=0 why=burst
+    now 0
+    > call c j 55000 100 60000
+    accepted 3 deadline=60000
+    """)
 }
 
 test "a reply is held until its deadline, and comes with a body of its size" with scenarios {

@@ -18,6 +18,40 @@ test "with no limit, 900 waiting calls aren't held, but 899 are" with scenarios 
   })
 }
 
+// Has the phone accept this many calls whose jobs outlast the test, and then a's and b's.
+fn call_after_slow_jobs(count: Size) {
+  _ = send("a", "bodies off{"\ncall slow j 5000000 0 9000000".repeat(count)}")
+  expect send("a", "call a j 20000 1000 600000") == "accepted {count + 1} deadline=600000"
+  expect send("a", "call b j 40000 1000 600000") == "accepted {count + 2} deadline=600000"
+}
+
+test "on a full phone, each reply wakes the radio for itself" with scenarios {
+  with_server(() => {
+    call_after_slow_jobs(899)
+    expect send("a", "advance 50000\nreport") == """
+      reply 900 a j bytes=1000 sent=20000 arrives=20001 held=0 why=full
+      reply 901 b j bytes=1000 sent=40000 arrives=40001 held=0 why=full
+      now 50000
+      app slow timed_mj=15261.634 immediate_mj=15261.634 saved_mj=0.000
+      app a timed_mj=13735.033 immediate_mj=13735.033 saved_mj=0.000
+      app b timed_mj=13735.033 immediate_mj=13735.033 saved_mj=0.000
+      radio timed wakeups=4 active_ms=901 idle_ms=40000
+      radio immediate wakeups=4 active_ms=901 idle_ms=40000
+      total timed_mj=42731.700 immediate_mj=42731.700 saved_mj=0.000
+      """
+  })
+}
+
+test "once a reply has left, a phone with 899 calls waiting holds the next" with scenarios {
+  with_server(() => {
+    call_after_slow_jobs(898)
+    expect send("a", "advance 50000") == """
+      reply 899 a j bytes=1000 sent=20000 arrives=20001 held=0 why=full
+      now 50000
+      """
+  })
+}
+
 test "held replies leave when 900 calls are waiting, so another app's call finds room"
     with scenarios {
   with_server(() => {

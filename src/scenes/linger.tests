@@ -241,3 +241,59 @@ test "a limit holds a reply that's booked for just after the tail" with scenario
     now 10002
     """)
 }
+
+test "a held reply joins one that's due soon, and the longer tail makes a third due soon"
+    with scenarios {
+  expect_dialog("""
+    > linger 2000
+    ok
+    > call a j 3000 1000 60000
+    accepted 1 deadline=60000
+    > call b j 4000 1000 9000
+    accepted 2 deadline=9000
+    > call c j 6000 1000 14003
+    accepted 3 deadline=14003
+    > finish
+    reply 2 b j bytes=1000 sent=4000 arrives=4001 held=0 why=due_soon
+    reply 1 a j bytes=1000 sent=4001 arrives=4002 held=1001 why=burst
+    reply 3 c j bytes=1000 sent=6000 arrives=6001 held=0 why=due_soon
+    now 6001
+    """)
+}
+
+test "a limit holds a reply that's booked for just after that longer tail" with scenarios {
+  expect_dialog("""
+    > linger 2000
+    ok
+    > call a j 3000 1000 60000
+    accepted 1 deadline=60000
+    > call b j 4000 1000 9000
+    accepted 2 deadline=9000
+    > call c j 6000 1000 14004
+    accepted 3 deadline=14004
+    > finish
+    reply 2 b j bytes=1000 sent=4000 arrives=4001 held=0 why=due_soon
+    reply 1 a j bytes=1000 sent=4001 arrives=4002 held=1001 why=burst
+    reply 3 c j bytes=1000 sent=14003 arrives=14004 held=8003 why=deadline
+    now 14004
+    """)
+}
+
+// ## What the limit can cost
+
+// This is one of README.md's known gaps.
+test "a large reply that a limit held is in the way of later calls" with scenarios {
+  expect_dialog("""
+    > linger 2000
+    ok
+    > call pod fetch 3000 16000000 60000
+    accepted 1 deadline=60000
+    > advance 45000
+    reply 1 pod fetch bytes=16000000 sent=44000 arrives=60000 held=41000 why=deadline
+    now 45000
+    > call maps tile 100 1000 2000
+    refused too_soon shortest_wait=15001
+    > call chat send 0 100 urgent
+    accepted 2 deadline=60001
+    """)
+}

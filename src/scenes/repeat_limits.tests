@@ -95,6 +95,26 @@ test "each repeat's load is rounded up, and finish frees them all" with scenario
   })
 }
 
+test "a load goes by the phone's own radio, and doesn't keep out a plain call" with scenarios {
+  expect_dialog("""
+    > radio 300000 1700 1000 10000 1
+    ok
+    > repeat a j 0 1001 5000 1000
+    refused too_much_traffic
+    > repeat a j 0 1000 1000 1000
+    accepted 1 deadline=1000
+    > call b j 0 500 urgent
+    accepted 2 deadline=1500
+    > advance 2000
+    reply 1 a j bytes=1000 sent=0 arrives=1000 held=0 why=burst
+    reply 2 b j bytes=500 sent=1000 arrives=1500 held=1000 why=urgent
+    skipped a j at=1000 too_soon shortest_wait=1500
+    round 3 a j at=2000 deadline=3000
+    reply 3 a j bytes=1000 sent=2000 arrives=3000 held=0 why=awake
+    now 2000
+    """)
+}
+
 test "an advance past the end of the clock is refused as that, however many rounds it has"
     with scenarios {
   expect_dialog("""

@@ -66,6 +66,28 @@ test "a reply that would be late if it followed an urgent one goes ahead of it" 
     """)
 }
 
+test "a reply makes way for an urgent one only until its own booking comes" with scenarios {
+  expect_dialog("""
+    > call a j 0 12000000 41000
+    accepted 1 deadline=41000
+    > call b j 0 9000000 urgent
+    accepted 2 deadline=9000
+    > call c j 15000 8000000 38000
+    accepted 3 deadline=38000
+    > call d j 3000 5000000 18000
+    accepted 4 deadline=18000
+    > call e j 28000 2000000 urgent
+    accepted 5 deadline=37000
+    > finish
+    reply 2 b j bytes=9000000 sent=0 arrives=9000 held=0 why=urgent
+    reply 4 d j bytes=5000000 sent=9000 arrives=14000 held=6000 why=burst
+    reply 1 a j bytes=12000000 sent=14000 arrives=26000 held=14000 why=burst
+    reply 3 c j bytes=8000000 sent=27000 arrives=35000 held=12000 why=deadline
+    reply 5 e j bytes=2000000 sent=35000 arrives=37000 held=7000 why=urgent
+    now 37000
+    """)
+}
+
 // This is one of README.md's known gaps.
 test "a reply whose booking has come doesn't make way for an urgent one" with scenarios {
   expect_dialog("""
