@@ -2,7 +2,8 @@
 // whole sessions. Each rule's own tests are in scenes/, in the file that's named for its subject.
 import server/scenarios
 import ./scenes/client { send }
-import ./server_model { Exchange, PollingScript, Script }
+import ./script { Opening, Steps }
+import ./server_model { Exchange }
 
 pub fn with_server(scenario: fn()) {
   scenarios.run(main, settings: ["--listen", "127.0.0.1:8090"], scenario)
@@ -45,16 +46,11 @@ test "the example in the README" with scenarios {
   })
 }
 
-test "every line of a generated session gets the model's answer" (script: Script) with scenarios {
+test "every line of a generated session gets the model's answer" (opening: Opening, steps: Steps)
+    with scenarios {
   with_server(() => {
-    for Exchange { line, answer } in script.exchanges() { expect send("a", line) == answer }
-  })
-}
-
-test "every line of a generated session with repeats gets the model's answer" (
-  script: PollingScript,
-) with scenarios {
-  with_server(() => {
-    for Exchange { line, answer } in script.exchanges() { expect send("a", line) == answer }
+    for Exchange { line, answer } in server_model.exchanges(opening, steps) {
+      expect send("a", line) == answer
+    }
   })
 }

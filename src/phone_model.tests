@@ -115,6 +115,7 @@ fn PhoneModel.air_time(self, ask: Ask) -> Int {
 type Kind = call | first_round | later_round
 
 fn PhoneModel.start(edit self, ask: Ask, kind: Kind) -> Outcome {
+  if @waiting.size + @unfinished >= 1000 { return :refused("too_many_calls") }
   Ask { app, name, work_ms, size, wait } = ask
   air_ms = @air_time(ask)
   var job = Job {

@@ -3,121 +3,52 @@
 import ./phone_model { Ask, Event, Outcome, PhoneModel, Sent }
 import ./radio { Radio }
 import ./radio_model { BillModel }
-
-// The numbers are small, so that jobs, deadlines and tails often meet.
-pub type App = mail | chat | maps
-pub type Short = Int where 0 <= it <= 40
-pub type Brief = Int where 0 <= it <= 25
-pub type Long = Int where 0 <= it <= 120
-pub type Bytes = Int where 0 <= it <= 20
-pub type Power = Int where 0 <= it <= 7
-pub type Speed = Int where 1 <= it <= 3
-
-pub data SmallRadio { wake_uj: Short, active_mw: Power, idle_mw: Power, tail: Short, speed: Speed }
-
-// An urgent call has no `wait`.
-pub data Call { app: App, work: Short, size: Bytes, wait: Long? }
-pub type Calls = List<Call> where it.size <= 6
-pub type Other = finish | report | radio(SmallRadio) | linger(Brief?) | bodies(Bool) | mistake
-
-// Most of the lines are calls, or the link would seldom be crowded.
-pub data Turn { calls: Calls, other: Other?, elapsed: Short }
-pub type Turns = List<Turn> where it.size <= 12
-pub type StartTime = Int where 0 <= it <= phone_model.last_time
-
-// A client describes its radio, moves its clock to `start`, may set a limit, and then takes its
-// turns.
-pub data Script { radio: SmallRadio, start: StartTime, linger: Brief?, turns: Turns }
-
-// A session with repeats is shorter, since one can start a round in every millisecond. It can't
-// reach the limits on calls, repeats or rounds.
-pub type Poll = sync | feed
-pub type Period = Int where 1 <= it <= 25
-pub type Change = repeat(Call, Poll, Period) | stop(App, Poll) | call(Call)
-pub type Changes = List<Change> where it.size <= 4
-pub data PollingTurn { changes: Changes, other: Other?, elapsed: Brief }
-pub type PollingTurns = List<PollingTurn> where it.size <= 6
-pub data PollingScript { radio: SmallRadio, start: StartTime, linger: Brief?, turns: PollingTurns }
+import ./script { Limit, Opening, SmallRadio, Step }
 
 // Neither has its last newline.
 pub data Exchange { line: Text, answer: Text }
 
 data ServerModel { phone: PhoneModel, has_bodies: Bool = true }
 
-pub fn Script.exchanges(self) -> List<Exchange> {
+// Every session ends with a report and a `finish`.
+pub fn exchanges(opening: Opening, steps: [Step]) -> List<Exchange> {
   var server = ServerModel { phone: PhoneModel { radio: radio.lte } }
-  var exchanges: List<Exchange> = [server.set_radio(@radio), server.advance(@start)]
-  if @linger is not none { exchanges.push(server.other(:linger(@linger))) }
-  for turn in @turns {
-    for call in turn.calls { exchanges.push(server.call(call)) }
-    if turn.other is some(other) { exchanges.push(server.other(other)) }
-    exchanges.push(server.advance(turn.elapsed))
-  }
-
-  exchanges.push(server.other(:report))
-  exchanges.push(server.other(:finish))
-  exchanges
+  var session: List<Exchange> = [server.set_radio(opening.radio), server.advance(opening.start)]
+  if opening.linger is not none { session.push(server.set_linger(opening.linger)) }
+  for step in steps { session.push(server.take_step(step)) }
+  session.push(server.take_step(:aside(:report)))
+  session.push(server.take_step(:finish))
+  session
 }
 
-pub fn PollingScript.exchanges(self) -> List<Exchange> {
-  var server = ServerModel { phone: PhoneModel { radio: radio.lte } }
-  var exchanges: List<Exchange> = [server.set_radio(@radio), server.advance(@start)]
-  if @linger is not none { exchanges.push(server.other(:linger(@linger))) }
-  for turn in @turns {
-    for change in turn.changes { exchanges.push(server.change(change)) }
-    exchanges.push(server.advance(turn.elapsed))
-    if turn.other is some(other) { exchanges.push(server.other(other)) }
-  }
-
-  exchanges.push(server.other(:report))
-  exchanges.push(server.other(:finish))
-  exchanges
-}
-
-fn ServerModel.change(edit self, change: Change) -> Exchange {
-  match change {
-    :call(call) => @call(call)
-    :repeat(call, poll, period) => {
-      ask = call.ask(poll.name)
-      Exchange {
-        line: "repeat {arguments(ask)} {period}",
-        answer: verdict(@phone.repeat(ask, period)),
-      }
-    }
-    :stop(app, poll) => {
-      answer = if @phone.stop(app.name, poll.name) { "ok" } else { "refused not_repeating" }
-      Exchange { line: "stop {app.name} {poll.name}", answer }
-    }
+fn ServerModel.take_step(edit self, step: Step) -> Exchange {
+  match step {
+    :call(job, wait) => @call(job.ask(wait))
+    :urgent(job) => @call(job.ask(none))
+    :repeat(job, wait, poll, period) => @repeat(Ask { ..job.ask(wait), name: poll.name }, period)
+    :stop(app, poll) => @stop(app.name, poll.name)
+    :advance(elapsed) => @advance(elapsed)
+    :linger(limit) => @set_linger(limit)
+    :finish => @finish()
+    :aside(:report) => Exchange { line: "report", answer: @report() }
+    :aside(:radio(small)) => @set_radio(small)
+    :aside(:bodies(is_on)) => @set_bodies(is_on)
+    :aside(:mistake) => Exchange { line: "advance -1", answer: "error usage: advance MS" }
   }
 }
 
-fn ServerModel.other(edit self, other: Other) -> Exchange {
-  match other {
-    :finish => {
-      events = @phone.finish()
-      Exchange { line: "finish", answer: @event_lines(events) }
-    }
-    :report => Exchange { line: "report", answer: @report() }
-    :radio(small) => @set_radio(small)
-    :linger(limit) => {
-      @phone.linger = limit
-      Exchange { line: if limit is some(ms) { "linger {ms}" } else { "linger off" }, answer: "ok" }
-    }
-    :bodies(is_on) => {
-      @has_bodies = is_on
-      Exchange { line: if is_on { "bodies on" } else { "bodies off" }, answer: "ok" }
-    }
-    :mistake => Exchange { line: "advance -1", answer: "error usage: advance MS" }
-  }
-}
-
-fn ServerModel.call(edit self, call: Call) -> Exchange {
-  ask = call.ask("job{call.work}")
+fn ServerModel.call(edit self, ask: Ask) -> Exchange {
   Exchange { line: "call {arguments(ask)}", answer: verdict(@phone.call(ask)) }
 }
 
-fn Call.ask(self, name: Str) -> Ask {
-  Ask { app: @app.name, name, work_ms: @work, size: @size, wait: @wait }
+fn ServerModel.repeat(edit self, ask: Ask, period: Int) -> Exchange {
+  answer = verdict(@phone.repeat(ask, period))
+  Exchange { line: "repeat {arguments(ask)} {period}", answer }
+}
+
+fn ServerModel.stop(edit self, app: Str, name: Str) -> Exchange {
+  answer = if @phone.stop(app, name) { "ok" } else { "refused not_repeating" }
+  Exchange { line: "stop {app} {name}", answer }
 }
 
 fn arguments(ask: Ask) -> Text {
@@ -140,6 +71,21 @@ fn ServerModel.advance(edit self, elapsed: Int) -> Exchange {
 
   events = @phone.advance(elapsed)
   Exchange { line, answer: @event_lines(events) }
+}
+
+fn ServerModel.finish(edit self) -> Exchange {
+  events = @phone.finish()
+  Exchange { line: "finish", answer: @event_lines(events) }
+}
+
+fn ServerModel.set_linger(edit self, limit: Limit?) -> Exchange {
+  @phone.linger = limit
+  Exchange { line: if limit is some(ms) { "linger {ms}" } else { "linger off" }, answer: "ok" }
+}
+
+fn ServerModel.set_bodies(edit self, is_on: Bool) -> Exchange {
+  @has_bodies = is_on
+  Exchange { line: if is_on { "bodies on" } else { "bodies off" }, answer: "ok" }
 }
 
 fn ServerModel.set_radio(edit self, small: SmallRadio) -> Exchange {

@@ -2,7 +2,8 @@
 // connection.
 import server/scenarios { write_bytes }
 import ../main { with_server }
-import ../server_model { Exchange, PollingScript }
+import ../script { Opening, Steps }
+import ../server_model { Exchange }
 import ./client { expect_dialog, send }
 
 test "a blank line is ignored" with scenarios {
@@ -188,12 +189,13 @@ fn as_bad_line(slip: Slip) -> List<u8> {
 }
 
 test "after the first accepted call, a bad line anywhere in a session changes no other answer" (
-  script: PollingScript,
+  opening: Opening,
+  steps: Steps,
   slips: [Slip; 3],
 ) with scenarios {
   with_server(() => {
     var has_call = false
-    for i, Exchange { line, answer } in script.exchanges() {
+    for i, Exchange { line, answer } in server_model.exchanges(opening, steps) {
       expect send("a", line) == answer
       has_call = has_call or answer.starts_with("accepted ")
       if not has_call { continue }

@@ -1,7 +1,8 @@
 // The simulated clock, which only a connection's own client moves.
 import server/scenarios
 import ../main { with_server }
-import ../server_model { Exchange, PollingScript }
+import ../script { Opening, Steps }
+import ../server_model { Exchange }
 import ./client { answers_but_now, in_steps, send }
 
 test "each connection has a clock of its own" with scenarios {
@@ -22,10 +23,11 @@ test "the clock can't run past its end" with scenarios {
 type StepSize = Int where 1 <= it <= 9
 
 test "splitting an advance among rounds changes nothing but the now lines" (
-  script: PollingScript,
+  opening: Opening,
+  steps: Steps,
   step: StepSize,
 ) with scenarios {
-  exchanges = script.exchanges()
+  exchanges = server_model.exchanges(opening, steps)
   var split = exchanges[..2].map(each => each.line)  // The first advance may take years.
   for Exchange { line, answer } in exchanges[2..] {
     if line.strip_prefix("advance ")?.to_int() is some(elapsed) and answer.contains("now ") {

@@ -2,7 +2,8 @@
 import tasks
 import server/scenarios { checkpoint, send_sigterm, write_bytes }
 import ../main { with_server }
-import ../server_model { Exchange, PollingScript, Script }
+import ../script { Opening, Steps }
+import ../server_model
 import ./client { send }
 
 // ## Several clients
@@ -33,28 +34,23 @@ fn send_in_pieces(connection: Str, text: Str, piece_size: PieceSize) -> Text {
   received
 }
 
-fn expect_same_answers_together(clients: [(List<Exchange>, PieceSize)]) {
-  sessions = clients.map(client => client.0)
+test "generated sessions at the same time each get the answers that they'd get alone" (
+  openings: [Opening; 3],
+  first: Steps,
+  second: Steps,
+  third: Steps,
+  piece_sizes: [PieceSize; 3],
+) with scenarios {
+  steps = [first, second, third]
+  sessions = List.filled_by(3, i => server_model.exchanges(openings[i], steps[i]))
   with_server(() => {
-    received = simulate(only: [], () => tasks.map_index(clients.size, i => {
+    received = simulate(only: [], () => tasks.map_index(sessions.size, i => {
       lines = sessions[i].map(each => "{each.line}\n").join("")
-      send_in_pieces("phone-{i}", lines, clients[i].1)
+      send_in_pieces("phone-{i}", lines, piece_sizes[i])
     }))
 
     expect received == sessions.map(session => session.map(each => "{each.answer}\n").join(""))
   })
-}
-
-test "generated sessions at the same time each get the answers that they'd get alone" (
-  clients: [(Script, PieceSize); 3],
-) with scenarios {
-  expect_same_answers_together(clients.map(((script, size)) => (script.exchanges(), size)))
-}
-
-test "phones with repeats at the same time each get the answers that they'd get alone" (
-  clients: [(PollingScript, PieceSize); 3],
-) with scenarios {
-  expect_same_answers_together(clients.map(((script, size)) => (script.exchanges(), size)))
 }
 
 // ## Clients that pause
