@@ -1,9 +1,10 @@
-// What a client does in a generated session.
+// What a client does in a generated session. server_model.tests works out the lines and their
+// answers, and sessions.tests plays the same steps on a phone with no server.
 import ./phone_model { Ask }
 
 // The numbers are small, so that jobs, deadlines and tails often meet.
 pub type Short = Int where 0 <= it <= 40
-pub type Wait = Int where 0 <= it <= 120
+pub type Long = Int where 0 <= it <= 120
 pub type Bytes = Int where 0 <= it <= 20
 pub type Period = Int where 1 <= it <= 25
 pub type Limit = Int where 0 <= it <= 25
@@ -20,9 +21,9 @@ pub data Job { app: App, work: Short, size: Bytes }
 // Each case is drawn about as often as the next. So calls have cases to themselves, and the rest
 // share `aside`, or the link would seldom be crowded.
 pub type Step =
-  | call(Job, Wait)
+  | call(Job, Long)
   | urgent(Job)
-  | repeat(Job, Wait?, Poll, Period)  // It's urgent if it has no wait.
+  | repeat(Job, Long?, Poll, Period)  // It's urgent if it has no wait.
   | stop(App, Poll)
   | advance(Short)
   | linger(Limit?)
@@ -41,6 +42,6 @@ pub type StartTime = Int where 0 <= it <= phone_model.last_time
 pub data Opening { radio: SmallRadio, start: StartTime, linger: Limit? }
 
 // It's urgent if there's no wait.
-pub fn Job.ask(self, wait: Wait?) -> Ask {
+pub fn Job.ask(self, wait: Long?) -> Ask {
   Ask { app: @app.name, name: "job{@work}", work_ms: @work, size: @size, wait }
 }

@@ -1,25 +1,16 @@
-// Plays generated sessions, and checks what came out against the rules in NOTES.md, and against
-// the plain models of the phone and its radio.
+// Plays generated steps on a phone with no server, and checks what came out against the rules in
+// NOTES.md, and against the plain models of the phone and its radio. Nothing repeats here: a
+// `repeat` is just a call, and a `stop` or an aside does nothing. main.tests covers those.
 import ./meter { Bill }
-import ./phone { Phone, Reply, Report, Request }
-import ./phone_model { Ask, PhoneModel }
+import ./phone { Phone, Reply, Report, Request, Wait }
+import ./phone_model { Ask, PhoneModel, Sent }
 import ./radio { Radio }
 import ./radio_model { BillModel, Use, call_at, reply_at }
+import ./script { Short, Step, Steps }
 import ./timetable { Call }
 
-// The numbers are small, so that jobs, deadlines and tails often meet.
-type App = mail | chat | maps
-type Short = Int where 0 <= it <= 40
-type Long = Int where 0 <= it <= 120
-type Bytes = Int where 0 <= it <= 20
+// The tail is short, so that the radio often sleeps.
 type TailMs = Int where 0 <= it <= 15
-
-type Step =
-  | call(app: App, work: Short, size: Bytes, wait: Long)
-  | urgent(app: App, work: Short, size: Bytes)
-  | advance(Short)
-  | linger(TailMs?)
-  | finish
 
 fn radio_with(tail_ms: TailMs) -> Radio {
   Radio { wake_uj: 11, active_mw: 7, idle_mw: 5, tail_ms, bytes_per_ms: 2 }
@@ -29,14 +20,48 @@ fn radio_with(tail_ms: TailMs) -> Radio {
 data Accepted { call: Call, time: Int, ready: Int, air_ms: Int, due: Int }
 
 data Session {
+  phone: Phone,
   accepted: List<Accepted> = [],
   replies: List<Reply> = [],
   radio_uses: List<Use> = [],  // the calls and the replies, as they happened
-  report: Report,
+  report: Report,              // from just before the last `finish`
 }
 
-fn Session.advance(edit self, edit phone: Phone, elapsed: Short) {
-  @receive(phone.advance_toward(phone.end_of_advance(elapsed)).replies)
+// Takes the steps, and then finishes.
+fn play(take phone: Phone, steps: [Step]) -> Session {
+  var session = Session { report: phone.report(), phone }
+  for step in steps { session.take_step(step) }
+  session.report = session.phone.report()
+  session.take_step(:finish)
+  session
+}
+
+fn Session.take_step(edit self, step: Step) {
+  match step {
+    :call(job, wait) => @call(job.ask(wait))
+    :urgent(job) => @call(job.ask(none))
+    :repeat(job, wait, _, _) => @call(job.ask(wait))
+    :advance(elapsed) => @receive(@phone.advance_toward(@phone.end_of_advance(elapsed)).replies)
+    :linger(limit) => @phone.set_linger(limit)
+    :finish => @receive(@phone.finish())
+    :stop(_, _) | :aside(_) => {}
+  }
+}
+
+fn Session.call(edit self, ask: Ask) {
+  Ask { app, name, work_ms, size, wait } = ask
+  allowed: Wait = if wait is some(ms) { :up_to(ms) } else { :urgent }
+  request = Request { app, job: name, work_ms, size, wait: allowed }
+  call = @phone.accept(request) catch :too_soon(_) { return }
+  now = @phone.now
+  @radio_uses.push(call_at(app, now))
+  @accepted.push(Accepted {
+    call,
+    time: now,
+    ready: now + work_ms,
+    air_ms: max((size + 1) / 2, 1),
+    due: if wait is some(ms) { now + ms } else { call.deadline },
+  })
 }
 
 fn Session.receive(edit self, replies: [Reply]) {
@@ -46,72 +71,12 @@ fn Session.receive(edit self, replies: [Reply]) {
   }
 }
 
-// The phone first accepts `unfinished` calls, whose jobs outlast the steps.
-fn play(steps: [Step], radio: Radio, ticks_by_one: Bool = false, unfinished: Int = 0) -> Session {
-  var phone = Phone.new(radio), session = Session { report: phone.report() }
-  for _ in 0..unfinished {
-    _ = phone.accept(Request { app: "slow", job: "job", work_ms: 1 << 30, size: 0, wait: :urgent })
-  }
-
-  for step in steps {
-    request = match step {
-      :call(app, work_ms, size, wait) => Request {
-        app: app.name,
-        job: "job",
-        work_ms,
-        size,
-        wait: :up_to(wait),
-      }
-      :urgent(app, work_ms, size) => Request {
-        app: app.name,
-        job: "job",
-        work_ms,
-        size,
-        wait: :urgent,
-      }
-      :advance(elapsed) => {
-        session.advance(edit phone, if ticks_by_one { 0 } else { elapsed })
-        if ticks_by_one {
-          for _ in 0..elapsed { session.advance(edit phone, 1) }
-        }
-
-        continue
-      }
-      :linger(limit) => {
-        phone.set_linger(limit)
-        continue
-      }
-      :finish => {
-        session.receive(phone.finish())
-        continue
-      }
-    }
-
-    call = phone.accept(request) catch :too_soon(_) { continue }
-    session.radio_uses.push(call_at(request.app, phone.now))
-    session.accepted.push(Accepted {
-      call,
-      time: phone.now,
-      ready: phone.now + request.work_ms,
-      air_ms: max((request.size + 1) / 2, 1),
-      due: if request.wait is :up_to(wait) { phone.now + wait } else { call.deadline },
-    })
-  }
-
-  session.report = phone.report()
-  session.receive(phone.finish())
-  session
-}
-
 fn Session.start_of(self, accepted: Accepted) -> Int {
   @replies.first_where(reply => reply.call.id == accepted.call.id)?.start else panic("no reply")
 }
 
-test "every accepted call gets one reply, after its job and in time" (
-  steps: List<Step>,
-  tail: TailMs,
-) {
-  session = play(steps, radio_with(tail))
+test "every accepted call gets one reply, after its job and in time" (steps: Steps, tail: TailMs) {
+  session = play(Phone.new(radio_with(tail)), steps)
   expect session.replies.map(reply => reply.call.id).sorted()
     == List.filled_by(session.accepted.size, i => i + 1)
   for accepted in session.accepted {
@@ -119,15 +84,20 @@ test "every accepted call gets one reply, after its job and in time" (
   }
 }
 
-test "it makes no difference how the client divides an advance" (steps: List<Step>, tail: TailMs) {
-  expect play(steps, radio_with(tail), ticks_by_one: true).replies
-    == play(steps, radio_with(tail)).replies
+fn in_single_milliseconds(step: Step) -> List<Step> {
+  :advance(elapsed) = step else return [step]
+  [Step.advance(0)] + List.filled(elapsed, Step.advance(1))
+}
+
+test "it makes no difference how the client divides an advance" (steps: Steps, tail: TailMs) {
+  phone = Phone.new(radio_with(tail))
+  expect play(phone, steps.flat_map(in_single_milliseconds)).replies == play(phone, steps).replies
 }
 
 // Whenever an urgent reply waits while the link is unused, it would have overlapped the time of an
 // accepted job that hadn't finished. So it never waits for a reply that's being held.
-test "an urgent reply waits only for the link" (steps: List<Step>, tail: TailMs) {
-  session = play(steps, radio_with(tail))
+test "an urgent reply waits only for the link" (steps: Steps, tail: TailMs) {
+  session = play(Phone.new(radio_with(tail)), steps)
   sent = session.accepted.map(accepted => (accepted, session.start_of(accepted)))
   for (urgent, urgent_start) in sent {
     if not urgent.call.is_urgent { continue }
@@ -140,34 +110,43 @@ test "an urgent reply waits only for the link" (steps: List<Step>, tail: TailMs)
   }
 }
 
-// Each reply's id, when it leaves and why.
-fn modeled_departures(steps: [Step], radio: Radio, unfinished: Int = 0) -> List<(Int, Int, Text)> {
-  var model = PhoneModel { radio, unfinished }
+fn play_on_model(take model: PhoneModel, steps: [Step]) -> List<Sent> {
   for step in steps {
     match step {
-      :call(app, work_ms, size, wait) =>
-        _ = model.call(Ask { app: app.name, name: "job", work_ms, size, wait })
-      :urgent(app, work_ms, size) =>
-        _ = model.call(Ask { app: app.name, name: "job", work_ms, size, wait: none })
+      :call(job, wait) => _ = model.call(job.ask(wait))
+      :urgent(job) => _ = model.call(job.ask(none))
+      :repeat(job, wait, _, _) => _ = model.call(job.ask(wait))
       :advance(elapsed) => _ = model.advance(elapsed)
       :linger(limit) => model.linger = limit
       :finish => _ = model.finish()
+      :stop(_, _) | :aside(_) => {}
     }
   }
 
   _ = model.finish()
-  model.sent.map(sent => (sent.job.id, sent.start, sent.why))
+  model.sent
+}
+
+// Both phones begin with `unfinished` calls, whose jobs outlast the steps. The plain one only
+// counts those, so its ids are that much lower.
+fn expect_same_departures(steps: [Step], radio: Radio, unfinished: Int) {
+  var phone = Phone.new(radio)
+  for _ in 0..unfinished {
+    _ = phone.accept(Request { app: "slow", job: "job", work_ms: 1 << 30, size: 0, wait: :urgent })
+  }
+
+  replies = play(phone, steps).replies.filter(each => each.call.app != "slow")
+  modeled = play_on_model(PhoneModel { radio, unfinished }, steps)
+  expect replies.map(each => (each.call.id - unfinished, Int(each.start), Text(each.reason.name)))
+    == modeled.map(each => (each.job.id, each.start, each.why))
 }
 
 test "each reply leaves when a plain phone would send it, and for the same reason" (
-  steps: List<Step>,
+  steps: Steps,
   tail: TailMs,
   wake_uj: Short,
 ) {
-  radio = Radio { ..radio_with(tail), wake_uj }
-  replies = play(steps, radio).replies
-  expect replies.map(reply => (reply.call.id, Int(reply.start), Text(reply.reason.name)))
-    == modeled_departures(steps, radio)
+  expect_same_departures(steps, Radio { ..radio_with(tail), wake_uj }, unfinished: 0)
 }
 
 // There are too few steps to reach the limit on waiting calls.
@@ -180,13 +159,9 @@ test "each reply leaves when a plain phone would send it, with about 900 calls w
   wake_uj: Short,
   room: Room,
 ) {
-  radio = Radio { ..radio_with(tail), wake_uj }
-  unfinished = 900 - room
+  // A `finish` would empty the phone.
   steps = drawn.map(step => if step is :finish { Step.advance(40) } else { step })
-  replies =
-    play(steps, radio, unfinished: unfinished).replies.filter(each => each.call.app != "slow")
-  expect replies.map(each => (each.call.id - unfinished, Int(each.start), Text(each.reason.name)))
-    == modeled_departures(steps, radio, unfinished)
+  expect_same_departures(steps, Radio { ..radio_with(tail), wake_uj }, unfinished: 900 - room)
 }
 
 fn expect_agreement(bill: Bill, model: BillModel) {
@@ -196,9 +171,9 @@ fn expect_agreement(bill: Bill, model: BillModel) {
   expect bill.shares == model.shares
 }
 
-test "both bills agree with a model of the radio" (steps: List<Step>, tail: TailMs) {
+test "both bills agree with a model of the radio" (steps: Steps, tail: TailMs) {
   radio = radio_with(tail)
-  session = play(steps, radio)
+  session = play(Phone.new(radio), steps)
   immediate = radio_model.in_turn(session.accepted.flat_map(each => {
     [call_at(each.call.app, each.time), reply_at(each.call.app, each.ready, each.air_ms)]
   }))
