@@ -1,17 +1,18 @@
-// Decides which reply leaves next, and when, supposing that no more calls come.
+// Decides which reply leaves next, and when, supposing that no more calls come. The rules are
+// those of "When a reply leaves" in README.md.
 part proofs/policy
 
-import ./clock { Millis, end_of_clock }
+import ./clock { Millis }
 import ./radio { Radio }
 import ./timetable { Call, Timetable }
 
 // With this many calls waiting, no reply is held, so that there's room for more calls.
-pub const full_at = 900
+pub const full_call_count = 900
 
 // Why a reply leaves when it does. If several could leave at once, the lowest rank goes.
 pub table Reason | rank: Int {
   urgent         | 0
-  burst          | 1  // The radio has just carried a call or a reply.
+  burst          | 1  // The radio has just carried a call, a stop or another reply.
   awake          | 1  // The radio is idle, but hasn't gone to sleep.
   before_urgent  | 2  // An urgent reply is waiting, and can't go until this one has.
   deadline       | 3  // It can't be held any longer.
@@ -19,13 +20,11 @@ pub table Reason | rank: Int {
   full           | 4  // It would be held, but too many calls are waiting.
 }
 
-// Whether a reply that leaves for this reason could have been held instead.
-pub spec fn Reason.could_be_held(self) -> Bool { self is not :urgent | :before_urgent | :deadline }
-
 pub data Departure { position: Size, start: Int, reason: Reason }
 
-// `last_used` is when the radio last carried a call, or finished a reply. `linger_until` is the
-// last moment at which a reply may leave just because the radio is awake, if there's a limit.
+// `last_used` is when the radio last carried a call or a stop, or finished a reply. `linger_until`
+// is the last moment at which a reply may leave just because the radio is awake, if there's a
+// limit.
 pub fn next_departure(
   timetable: Timetable,
   last_used: Millis,
@@ -64,76 +63,133 @@ pub fn next_departure(
     }
   }
 
-  claim if result is some(next) and timetable.calls.size >= full_at {
+  claim if result is some(next) and timetable.calls.size >= full_call_count {
     every i in 0..timetable.calls.size { does_not_hold(timetable, next, i) }
   }
 
   // Holding can't let the radio sleep if the reply has to leave before then, whatever the limit.
   claim if result is some(next) {
     every i, booked in timetable.starts {
-      if booked <= last_used + radio.tail_ms { does_not_hold(timetable, next, i) }
+      if is_before_sleep(booked, last_used, radio) { does_not_hold(timetable, next, i) }
     }
   }
 
-  first = try timetable.calls.first()
-  company_at = first_ready_after(timetable.calls, last_used + radio.tail_ms)
+  if timetable.calls.is_empty() { return none }
   last_chances = timetable.last_chances()
-  urgent_at = first_prompt_urgent(timetable, last_chances)
+  tail_end = last_used + radio.tail_ms
+  outlook = Outlook {
+    radio,
+    last_used,
+    tail_end,
+    linger_until,
+    company_at: first_ready_after(timetable.calls, tail_end),
+    urgent_at: first_prompt_urgent(timetable, last_chances),
+    is_full: timetable.calls.size >= full_call_count,
+  }
+
+  // The first in line leaves when its booking comes, unless a reply has reason to leave by then.
   var next = Departure { position: 0, start: timetable.starts[0], reason: :deadline }
   for position, call in timetable.calls {
-    // An urgent reply goes out of turn only as :urgent.
-    invariant next.position == 0
-      or next.reason is :urgent
-      or not timetable.calls[next.position].is_urgent
+    invariant is_best_so_far(timetable, next, position, last_chances, outlook)
 
-    invariant if next.reason.could_be_held() {
-      next.start + timetable.calls[next.position].air_ms <= urgent_at
-    }
-
-    invariant every i in 0..position {
-      if is_prompt_urgent(timetable, i) { next.start <= timetable.calls[i].ready }
-    }
-
-    invariant every i in 0..position {
-      if timetable.calls.size >= full_at
-          or timetable.starts[i] <= last_used + radio.tail_ms
-          or max(timetable.free_at, timetable.calls[i].ready) == last_used {
-        has_had_its_turn(timetable, next, i, last_chances[i], urgent_at)
-      }
-    }
-
-    start = max(timetable.free_at, call.ready)
-    if start > next.start { continue }
-    if not call.is_urgent and start + call.air_ms > urgent_at { continue }
-    has_company = company_at is some(time) and time <= timetable.starts[position]
-    is_past_limit = linger_until is some(limit) and start > limit
-    is_due_soon = is_past_limit and timetable.starts[position] <= last_used + radio.tail_ms
-    reason = reason_to_leave(call, start - last_used, has_company, is_past_limit, radio)
-      else reason_not_to_hold(is_due_soon, timetable.calls.size)
-      else continue
-    candidate = if start <= last_chances[position] {
-      Departure { position, start, reason }
-    } else if call.is_urgent {
-      Departure { position: 0, start: max(start, first.ready), reason: :before_urgent }
-    } else {
-      continue
-    }
-
-    if candidate.precedes(next) { next = candidate }
+    soonest = max(timetable.free_at, call.ready)
+    if soonest > next.start { continue }  // This only saves time.
+    candidate = outlook.departure_for(timetable, position, soonest, last_chances[position])
+    if candidate is some(early) and early.precedes(next) { next = early }
   }
 
-  prove next.start <= urgent_at
-  prove every i in 0..timetable.calls.size {
-    if has_had_its_turn(timetable, next, i, last_chances[i], urgent_at) {
-      does_not_hold(timetable, next, i)
-    }
-  } by {
-    if has_had_its_turn(timetable, next, i, last_chances[i], urgent_at) {
-      is_not_held_after_its_turn(timetable, next, i, last_chances[i], urgent_at)
-    }
-  }
-
+  proof holds_none_that_had_its_turn(timetable, next, last_chances, outlook)
   next
+}
+
+// What the choice goes by, besides the timetable. A time is none if it never comes.
+data Outlook {
+  radio: Radio,
+  last_used: Millis,
+  tail_end: Int,        // the last moment at which the radio is awake, unless it's used again
+  linger_until: Int?,   // the last moment before the limit has passed
+  company_at: Millis?,  // when a job first finishes after the tail
+  urgent_at: Millis?,   // when an urgent reply can first leave just as its job finishes
+  is_full: Bool,
+}
+
+// Returns the departure that one waiting reply calls for, or none if it's held. It could leave at
+// `start` at the soonest, and after `last_chance` it would make another reply late.
+fn Outlook.departure_for(
+  self,
+  timetable: Timetable,
+  position: Size,
+  start: Millis,
+  last_chance: Int,
+) -> Departure? {
+  call = timetable.calls[position]
+  can_go_first = start <= last_chance
+  if call.is_urgent {
+    if can_go_first { return Departure { position, start, reason: :urgent } }
+    first = timetable.calls[0]
+    return Departure { position: 0, start: max(start, first.ready), reason: :before_urgent }
+  }
+
+  if not can_go_first or @must_make_way(start + call.air_ms) { return none }
+  Departure { position, start, reason: try @reason_to_leave(start, timetable.starts[position]) }
+}
+
+// A reply that could be held mustn't be on the air when an urgent one could leave.
+fn Outlook.must_make_way(self, arrival: Int) -> Bool { @urgent_at is some(time) and time < arrival }
+
+// Returns why a reply that could be held until `booking` should leave at `start`, or none if it's
+// better held.
+fn Outlook.reason_to_leave(self, start: Millis, booking: Int) -> Reason? {
+  is_past_limit = @linger_until is some(limit) and start > limit
+  if start == @last_used { return :burst }
+  if start <= @tail_end and not is_past_limit and @is_worth_new_tail(start, booking) {
+    return :awake
+  }
+
+  if is_past_limit and booking <= @tail_end { return :due_soon }
+  if @is_full { :full } else { none }
+}
+
+// Using an idle radio starts its tail again, so a trickle of replies would keep it awake for good.
+// If the reply can wait until the radio has to wake for another anyway, it uses the radio now only
+// if that costs no more than a wakeup.
+fn Outlook.is_worth_new_tail(self, start: Millis, booking: Int) -> Bool {
+  has_company = @company_at is some(time) and time <= booking
+  not has_company or (start - @last_used) * @radio.idle_mw <= @radio.wake_uj
+}
+
+fn Departure.precedes(self, other: Departure) -> Bool {
+  @start < other.start or (@start == other.start and @reason.rank < other.reason.rank)
+}
+
+fn first_ready_after(calls: [Call], time: Int) -> Millis? {
+  calls.filter_map(call => if call.ready > time { call.ready } else { none }).min()
+}
+
+// Returns the first moment at which an urgent reply can leave just as its job finishes. It may be
+// promised a later time, so its booking doesn't keep that moment free.
+fn first_prompt_urgent(timetable: Timetable, last_chances: [Int]) -> Millis? {
+  proved require are_last_chances(timetable, last_chances)
+  claim is_first_prompt_urgent(timetable, result)
+
+  var first: Millis? = none
+  for position, call in timetable.calls {
+    if call.is_urgent and timetable.free_at <= call.ready <= last_chances[position] {
+      first = min(first else call.ready, call.ready)
+    }
+  }
+
+  first
+}
+
+// ## What the claims mean
+
+// Whether a reply that leaves for this reason could have been held instead.
+pub spec fn Reason.could_be_held(self) -> Bool { self is not :urgent | :before_urgent | :deadline }
+
+// Whether the radio will still be awake at `time`, if it isn't used again.
+pub spec fn is_before_sleep(time: Int, last_used: Int, radio: Radio) -> Bool {
+  time <= last_used + radio.tail_ms
 }
 
 pub spec fn Departure.has_true_reason(
@@ -145,15 +201,16 @@ pub spec fn Departure.has_true_reason(
   @position < timetable.calls.size and match @reason {
     :urgent => timetable.calls[@position].is_urgent
     :burst => @start == last_used
-    :awake => last_used < @start <= last_used + radio.tail_ms
+    :awake => last_used < @start and is_before_sleep(@start, last_used, radio)
     :before_urgent => @position == 0 and any i in 1..timetable.calls.size {
       timetable.calls[i].is_urgent
         and timetable.calls[i].ready <= @start
         and not timetable.can_send(i, @start)
     }
     :deadline => @start == timetable.starts[@position]
-    :due_soon => last_used < @start and timetable.starts[@position] <= last_used + radio.tail_ms
-    :full => timetable.calls.size >= full_at
+    :due_soon =>
+      last_used < @start and is_before_sleep(timetable.starts[@position], last_used, radio)
+    :full => timetable.calls.size >= full_call_count
   }
 }
 
@@ -190,55 +247,4 @@ pub spec fn delays_urgent(timetable: Timetable, position: Int, start: Int) -> Bo
       and start < urgent.ready < start + timetable.calls[position].air_ms
       and timetable.can_send(i, urgent.ready)
   }
-}
-
-fn Departure.precedes(self, other: Departure) -> Bool {
-  @start < other.start or (@start == other.start and @reason.rank < other.reason.rank)
-}
-
-fn first_ready_after(calls: [Call], time: Int) -> Millis? {
-  calls.filter_map(call => if call.ready > time { call.ready } else { none }).min()
-}
-
-// Returns the first moment at which an urgent reply can leave just as its job finishes, or else the
-// end of the clock. It may be promised a later time, so its booking doesn't keep that moment free.
-fn first_prompt_urgent(timetable: Timetable, last_chances: [Int]) -> Millis {
-  proved require last_chances.size == timetable.calls.size
-    and every i in 0..last_chances.size { timetable.is_last_chance(i, last_chances[i]) }
-  claim is_first_prompt_urgent(timetable, result)
-
-  var first: Millis = end_of_clock
-  for position, call in timetable.calls {
-    if call.is_urgent and timetable.free_at <= call.ready <= last_chances[position] {
-      first = min(first, call.ready)
-    }
-  }
-
-  first
-}
-
-// Returns why a finished reply should leave after the radio has been unused for `idle_ms`, or none
-// if it's better held. `has_company` says that it can wait for a job that will finish after the
-// radio has gone to sleep.
-fn reason_to_leave(
-  call: Call,
-  idle_ms: Int,
-  has_company: Bool,
-  is_past_limit: Bool,
-  radio: Radio,
-) -> Reason? {
-  if call.is_urgent { return :urgent }
-  if idle_ms == 0 { return :burst }
-  if idle_ms > radio.tail_ms or is_past_limit { return none }
-
-  // Using an idle radio starts its tail again, so a trickle of replies would keep it awake for
-  // good. If it has to wake for another reply anyway, use it now only if that costs less than a
-  // wakeup.
-  is_cheap = idle_ms * radio.idle_mw <= radio.wake_uj
-  if is_cheap or not has_company { :awake } else { none }
-}
-
-// Returns why a finished reply that would be held should leave all the same.
-fn reason_not_to_hold(is_due_soon: Bool, waiting_count: Size) -> Reason? {
-  if is_due_soon { :due_soon } else if waiting_count >= full_at { :full } else { none }
 }

@@ -124,7 +124,7 @@ spec fn holds_none_while_full(before: Timetable, replies: [Reply], end: Int) -> 
 }
 
 spec fn may_leave_link_unused(waiting: [Call], time: Int) -> Bool {
-  waiting.size < policy.full_at or every call in waiting {
+  waiting.size < policy.full_call_count or every call in waiting {
     time < call.ready
       or would_make_late(waiting, call, time)
       or would_delay_urgent(waiting, call, time)
@@ -160,7 +160,7 @@ spec fn Reply.has_true_reason(
     :deadline => before.is_booked_by(@call, @start)
     :due_soon => last_used < @start <= last_used + radio.tail_ms
       and before.is_booked_by(@call, last_used + radio.tail_ms)
-    :full => waiting_at(before, earlier, @start).size >= policy.full_at
+    :full => waiting_at(before, earlier, @start).size >= policy.full_call_count
   }
 }
 

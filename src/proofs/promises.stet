@@ -244,7 +244,7 @@ proof fn waits_unless_full(
   next: Departure,
 ) {
   require is_what_remains(before, replies, waiting) and is_fair_choice(waiting, next)
-  require if waiting.calls.size >= policy.full_at {
+  require if waiting.calls.size >= policy.full_call_count {
     every i in 0..waiting.calls.size { policy.does_not_hold(waiting, next, i) }
   }
 
