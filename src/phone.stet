@@ -210,11 +210,7 @@ fn Phone.wait_until(edit self, time: Millis) -> List<Reply> {
   claim @now == time and sends(old @timetable, result, @timetable)
   claim every reply in result { reply.start <= @now }
   claim @sent == old @sent + result and @accepted == old @accepted
-  claim holds_no_urgent_reply(old @timetable, result, @now + 1)
-  claim holds_none_while_full(old @timetable, result, @now + 1)
-  claim delays_no_urgent_reply(old @timetable, result)
-  claim gives_true_reasons(old @timetable, result, old @last_used, @radio)
-  claim keep_to_limit(old @meter.bill.history, result, @linger, @radio)
+  claim keep_promises(old self, result, @now + 1)
   claim @timetable.free_at == max(@now, last_arrival(result, old @timetable.free_at))
 
   replies = @send_until(time)
@@ -228,11 +224,7 @@ fn Phone.wait_until(edit self, time: Millis) -> List<Reply> {
 pub fn Phone.finish(edit self) -> List<Reply> {
   claim sends(old @timetable, result, @timetable) and @timetable.calls.is_empty()
   claim @sent == old @sent + result and @accepted == old @accepted
-  claim holds_no_urgent_reply(old @timetable, result, @now + 1)
-  claim holds_none_while_full(old @timetable, result, @now + 1)
-  claim delays_no_urgent_reply(old @timetable, result)
-  claim gives_true_reasons(old @timetable, result, old @last_used, @radio)
-  claim keep_to_limit(old @meter.bill.history, result, @linger, @radio)
+  claim keep_promises(old self, result, @now + 1)
   claim @repeats.is_empty() and @phone_uses == old @phone_uses and @linger == old @linger
 
   // The clock stops as the last reply arrives.
@@ -280,71 +272,54 @@ fn Phone.finished(self) -> Phone {
   finished
 }
 
+// Sends each reply that's to leave by `time`, and returns them. The clock stops as the last leaves.
 fn Phone.send_until(edit self, time: Millis) -> List<Reply> {
   proved require every each in @repeats { time < each.due }
   claim sends(old @timetable, result, @timetable) and old @now <= @now <= max(old @now, time)
   claim @timetable.calls.is_empty() or time < @timetable.starts[0]
   claim every reply in result { reply.start <= time }
   claim @sent == old @sent + result and @accepted == old @accepted
-  claim holds_no_urgent_reply(old @timetable, result, time + 1)
-  claim holds_none_while_full(old @timetable, result, time + 1)
-  claim delays_no_urgent_reply(old @timetable, result)
-  claim gives_true_reasons(old @timetable, result, old @last_used, @radio)
-  claim keep_to_limit(old @meter.bill.history, result, @linger, @radio)
+  claim keep_promises(old self, result, time + 1)
   claim @timetable.free_at == last_arrival(result, old @timetable.free_at)
 
   var replies = List<Reply>()
-  while policy.next_departure(@timetable, @last_used, last_moment(@linger, @linger_from), @radio)
-      is some(next) {
-    invariant sends(old @timetable, replies, @timetable)
-    invariant is_what_remains(old @timetable, replies, @timetable)
-    invariant holds_no_urgent_reply(old @timetable, replies, @timetable.free_at)
-    invariant holds_none_while_full(old @timetable, replies, @timetable.free_at)
-    invariant delays_no_urgent_reply(old @timetable, replies)
-    invariant gives_true_reasons(old @timetable, replies, old @last_used, @radio)
-    invariant keep_to_limit(old @meter.bill.history, replies, @linger, @radio)
-    invariant @meter.bill.history == old @meter.bill.history + as_uses(replies)
-    invariant @linger_from == history.last_wakeup_or_phone_use(@meter.bill.history, @radio.tail_ms)
-    invariant @last_used == last_arrival(replies, old @last_used)
+  while @next_departure() is some(next) {
+    invariant @has_sent(old self, replies)
+    invariant keep_promises(old self, replies, @timetable.free_at)
+    invariant old @now <= @now <= max(old @now, time)
     invariant every reply in replies { reply.start <= time }
-    invariant @timetable.free_at == last_arrival(replies, old @timetable.free_at)
-    invariant old @now <= @now <= max(old @now, time) and @now <= @timetable.free_at
-    invariant counts_as_sent(@meter.bill, @phone_uses, @sent + replies)
-    invariant history.has_none_after(@meter.bill.history, @now)
-    invariant @last_used == history.end(@meter.bill.history) and @meter.bill.radio == @radio
-    invariant @timetable.free_at == max(@now, @last_used)
 
-    proof waits_for_departure(old @timetable, replies, @timetable, next)
-    proof waits_unless_full(old @timetable, replies, @timetable, next)
+    proof promises_hold_until_departure(old self, replies, self, next)
     if next.start > time { break }
-    spec waiting = @timetable
-    call = @timetable.send(next.position, next.start)
-    @now = next.start
-    @last_used = @timetable.free_at
-    if @meter.is_asleep(@now) { @linger_from = @now }
-    @meter.record(call.app, next.start, call.air_ms)
-    if call.is_round {
-      edit tally = @tallies[call.app]
-      tally.longest_held = max(tally.longest_held, next.start - call.ready)
-    }
-
-    reply = Reply { call, start: next.start, reason: next.reason }
-    proof departs(old @timetable, replies, waiting, next, reply, @timetable)
-    proof gives_its_reason(old @timetable, replies, waiting, next, reply, old @last_used, @radio)
-    proof makes_way_for_urgent(old @timetable, replies, waiting, next, reply)
-    proof keeps_link_in_use(old @timetable, replies, reply)
+    spec waiting = self
+    reply = @send(next)
+    proof promises_hold_after_departure(old self, replies, waiting, next, reply, self)
     replies.push(reply)
   }
 
-  prove if @timetable.calls.is_empty() {
-    holds_none_while_full(old @timetable, replies, time + 1)
-  } by {
-    has_none_left_to_hold(old @timetable, replies, @timetable, time + 1)
-  }
-
-  proof loses_no_call(@accepted, @sent, old @timetable.calls, replies, @timetable.calls)
-  @sent = proof_only(@sent + replies)
+  proof promises_hold_once_empty(old self, replies, @timetable, time + 1)
   replies
+}
+
+fn Phone.next_departure(self) -> Departure? {
+  policy.next_departure(@timetable, @last_used, last_moment(@linger, @linger_from), @radio)
+}
+
+// Moves the clock on to the departure, and puts its reply on the air.
+fn Phone.send(edit self, departure: Departure) -> Reply {
+  proved require @timetable.can_send(departure.position, departure.start)
+  proved require every each in @repeats { departure.start < each.due }
+  claim @has_sent_one(old self, departure, result)
+
+  call = @timetable.send(departure.position, departure.start)
+  reply = Reply { call, start: departure.start, reason: departure.reason }
+  @now = reply.start
+  @last_used = @timetable.free_at
+  if @meter.is_asleep(@now) { @linger_from = @now }
+  @meter.record(call.app, @now, call.air_ms)
+  @sent = proof_only(@sent + [reply])
+  tally_reply(edit @tallies, reply)
+  reply
 }
 
 fn last_moment(limit: Millis?, from: Millis) -> Int? { from + try limit }

@@ -57,6 +57,16 @@ spec fn last_arrival(replies: [Reply], if_none: Int) -> Int {
   if replies.last() is some(last) { last.start + last.call.air_ms } else { if_none }
 }
 
+// Whether these replies, which left a phone that began as `before`, keep every promise about the
+// choice of replies until `end`. A new promise of that kind goes here.
+spec fn keep_promises(before: Phone, replies: [Reply], end: Int) -> Bool {
+  holds_no_urgent_reply(before.timetable, replies, end)
+    and delays_no_urgent_reply(before.timetable, replies)
+    and holds_none_while_full(before.timetable, replies, end)
+    and gives_true_reasons(before.timetable, replies, before.last_used, before.radio)
+    and keep_to_limit(before.meter.bill.history, replies, before.linger, before.radio)
+}
+
 // Until `end`, every urgent reply whose job had finished either left or had good cause to wait.
 spec fn holds_no_urgent_reply(before: Timetable, replies: [Reply], end: Int) -> Bool {
   every call in before.calls {

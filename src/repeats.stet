@@ -123,11 +123,7 @@ pub fn Phone.advance_toward(edit self, end: Millis) -> Leg {
   claim @sent == old @sent + result.replies
   claim take_turns(result.replies, old @timetable.free_at, @timetable.free_at)
   claim every reply in result.replies { reply.start <= @now }
-  claim holds_no_urgent_reply(old @timetable, result.replies, @now + 1)
-  claim holds_none_while_full(old @timetable, result.replies, @now + 1)
-  claim delays_no_urgent_reply(old @timetable, result.replies)
-  claim gives_true_reasons(old @timetable, result.replies, old @last_used, @radio)
-  claim keep_to_limit(old @meter.bill.history, result.replies, old @linger, @radio)
+  claim keep_promises(old self, result.replies, @now + 1)
 
   time = next_moment(@repeats, end)
   requests = take_due(edit @repeats, time)
@@ -185,4 +181,10 @@ fn Phone.start_round(edit self, request: Request) -> Round {
   }
 
   :accepted(call)
+}
+
+fn tally_reply(edit tallies: Map<Text, Tally>, reply: Reply) {
+  if not reply.call.is_round { return }
+  edit tally = tallies[reply.call.app]
+  tally.longest_held = max(tally.longest_held, reply.start - reply.call.ready)
 }

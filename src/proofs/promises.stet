@@ -277,23 +277,110 @@ proof fn keeps_link_in_use(before: Timetable, replies: [Reply], reply: Reply) {
   }
 }
 
-proof fn has_none_left_to_hold(before: Timetable, replies: [Reply], waiting: Timetable, end: Int) {
-  require is_what_remains(before, replies, waiting) and waiting.calls.is_empty()
-  require holds_none_while_full(before, replies, waiting.free_at)
-  claim holds_none_while_full(before, replies, end)
+// A reply that leaves is on time, follows the earlier ones, and takes only its own call with it.
+proof fn sends_one_more(
+  before: Timetable,
+  replies: [Reply],
+  waiting: Timetable,
+  position: Int,
+  reply: Reply,
+  after: Timetable,
+) {
+  require sends(before, replies, waiting) and waiting.can_send(position, reply.start)
+  require reply.call == waiting.calls[position] and after.calls == waiting.calls.without(position)
+  require after.free_at == reply.start + reply.call.air_ms
+  claim sends(before, replies + [reply], after)
 }
 
-// The prover can find this inside `send_until`, but only by a long search.
-proof fn loses_no_call(
-  accepted: [Call],
-  sent: [Reply],
-  before: [Call],
+// Whether the phone has gone from `before` to sending just these replies.
+spec fn Phone.has_sent(self, before: Phone, replies: [Reply]) -> Bool {
+  sends(before.timetable, replies, @timetable)
+    and is_what_remains(before.timetable, replies, @timetable)
+    and @sent == before.sent + replies
+    and @meter.bill.history == before.meter.bill.history + as_uses(replies)
+    and @last_used == last_arrival(replies, before.last_used)
+    and @timetable.free_at == last_arrival(replies, before.timetable.free_at)
+    and @radio == before.radio
+    and @linger == before.linger
+}
+
+// Whether the phone has gone from `before` to sending the one reply that `next` chose.
+spec fn Phone.has_sent_one(self, before: Phone, next: Departure, reply: Reply) -> Bool {
+  next.position < before.timetable.calls.size
+    and reply.call == before.timetable.calls[next.position]
+    and reply.start == next.start == @now
+    and reply.reason == next.reason
+    and @timetable.calls == before.timetable.calls.without(next.position)
+    and @timetable.free_at == reply.start + reply.call.air_ms == @last_used
+    and every i, booked in before.timetable.starts.without(next.position) {
+      booked <= @timetable.starts[i]
+    }
+    and @sent == before.sent + [reply]
+    and @meter.bill.history
+      == before.meter.bill.history + [history.reply_of(reply.call, reply.start)]
+    and @radio == before.radio
+    and @linger == before.linger
+}
+
+// What `policy.next_departure` claims of its choice for this phone.
+spec fn Phone.may_choose(self, next: Departure) -> Bool {
+  is_fair_choice(@timetable, next)
+    and next.has_true_reason(@timetable, @last_used, @radio)
+    and (next.reason is :urgent) == @timetable.calls[next.position].is_urgent
+    and if next.reason.could_be_held() {
+      not policy.delays_urgent(@timetable, next.position, next.start)
+    }
+    and if @timetable.calls.size >= policy.full_call_count {
+      every i in 0..@timetable.calls.size { policy.does_not_hold(@timetable, next, i) }
+    }
+    and if next.reason is :awake and @linger is some(limit) { next.start <= @linger_from + limit }
+}
+
+// The promises go on holding while the link is unused before the next departure.
+proof fn promises_hold_until_departure(
+  before: Phone,
   replies: [Reply],
-  after: [Call],
+  waiting: Phone,
+  next: Departure,
 ) {
-  require is_permutation(accepted, sent.map(reply => reply.call) + before)
-  require is_permutation(before, replies.map(reply => reply.call) + after)
-  claim is_permutation(accepted, (sent + replies).map(reply => reply.call) + after)
+  require waiting.has_sent(before, replies) and waiting.may_choose(next)
+  require keep_promises(before, replies, waiting.timetable.free_at)
+  claim keep_promises(before, replies, next.start)
+
+  waits_for_departure(before.timetable, replies, waiting.timetable, next)
+  waits_unless_full(before.timetable, replies, waiting.timetable, next)
+}
+
+// They still hold with that reply added, until it has arrived.
+proof fn promises_hold_after_departure(
+  before: Phone,
+  replies: [Reply],
+  waiting: Phone,
+  next: Departure,
+  reply: Reply,
+  after: Phone,
+) {
+  require waiting.has_sent(before, replies) and waiting.may_choose(next)
+  require keep_promises(before, replies, next.start)
+  require after.has_sent_one(waiting, next, reply)
+  claim after.has_sent(before, replies + [reply])
+  claim keep_promises(before, replies + [reply], after.timetable.free_at)
+
+  spec bookings = before.timetable
+  departs(bookings, replies, waiting.timetable, next, reply, after.timetable)
+  gives_its_reason(
+    bookings, replies, waiting.timetable, next, reply, before.last_used, before.radio,
+  )
+  makes_way_for_urgent(bookings, replies, waiting.timetable, next, reply)
+  keeps_link_in_use(bookings, replies, reply)
+  sends_one_more(bookings, replies, waiting.timetable, next.position, reply, after.timetable)
+}
+
+// With no call waiting, there's nothing to hold, so they hold for as long as the clock runs.
+proof fn promises_hold_once_empty(before: Phone, replies: [Reply], waiting: Timetable, end: Int) {
+  require is_what_remains(before.timetable, replies, waiting)
+  require keep_promises(before, replies, waiting.free_at)
+  claim if waiting.calls.is_empty() { keep_promises(before, replies, end) }
 }
 
 proof fn nothing_is_left_out(bill: Bill, calls: [Call]) {
