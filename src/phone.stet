@@ -124,13 +124,8 @@ pub fn Phone.set_linger(edit self, limit: Millis?) {
 // Accepts a call, and returns it with the deadline that the server promises.
 pub fn Phone.accept(edit self, request: Request, is_round: Bool = false) -> Call {
   claim succeeds == (old self).can_promise(request)
-  claim if fails { identical(self, old self) }
-  claim if fails :too_soon(shortest_wait) { @names_shortest_wait(request, shortest_wait) }
-  claim if succeeds { @has_booked(old self, request, result) }
-  claim if succeeds {
-    @phone_uses == old @phone_uses + [history.phone_use(request.app, @now)]
-  }
-
+  claim if fails Refusal(refusal) { @has_refused(old self, request, refusal) }
+  claim if succeeds { @has_accepted(old self, request, result) }
   claim @repeats == old @repeats
 
   call = @book(request, is_round)
@@ -141,8 +136,7 @@ pub fn Phone.accept(edit self, request: Request, is_round: Bool = false) -> Call
 // Does all that accepting a call takes, except to use the radio.
 fn Phone.book(edit self, request: Request, is_round: Bool) -> Call {
   claim succeeds == (old self).can_promise(request)
-  claim if fails { identical(self, old self) }
-  claim if fails :too_soon(shortest_wait) { @names_shortest_wait(request, shortest_wait) }
+  claim if fails Refusal(refusal) { @has_refused(old self, request, refusal) }
   claim if succeeds { @has_booked(old self, request, result) }
   claim @phone_uses == old @phone_uses and @last_used == old @last_used
   claim @timetable.free_at == old @timetable.free_at
@@ -193,15 +187,6 @@ fn Phone.use_radio(edit self, app: Str) {
 
 fn Phone.has_room_for_app(self, app: Str) -> Bool {
   @meter.has_app(app) or @meter.app_count() < max_apps
-}
-
-spec fn Phone.can_promise(self, request: Request) -> Bool {
-  ready = @now + request.work_ms
-  latest = if request.wait is :up_to(wait) { @now + wait } else { end_of_clock }
-  @timetable.calls.size < max_waiting_calls
-    and (@meter.bill.shares.has(request.app) or @meter.bill.shares.size < max_apps)
-    and ready <= end_of_clock
-    and @timetable.earliest_arrival(ready, @radio.air_time(request.size)) <= latest <= end_of_clock
 }
 
 // Moves the clock on to `time`, and returns the replies that have left by then.

@@ -6,7 +6,28 @@ pub spec fn Reply.is_on_time(self) -> Bool {
   @call.ready <= @start and @start + @call.air_ms <= @call.deadline
 }
 
-// Whether the phone has gone from `before` to accepting just this call, on the request's terms.
+// Whether the call is within the limits, and can wait for the earliest that its reply could arrive.
+spec fn Phone.can_promise(self, request: Request) -> Bool {
+  ready = @now + request.work_ms
+  latest = if request.wait is :up_to(wait) { @now + wait } else { end_of_clock }
+  @timetable.calls.size < max_waiting_calls
+    and (@meter.bill.shares.has(request.app) or @meter.bill.shares.size < max_apps)
+    and ready <= end_of_clock
+    and @timetable.earliest_arrival(ready, @radio.air_time(request.size)) <= latest <= end_of_clock
+}
+
+// Whether the phone has gone from `before` to booking this call, and using the radio to make it.
+spec fn Phone.has_accepted(self, before: Phone, request: Request, call: Call) -> Bool {
+  @has_booked(before, request, call)
+    and @phone_uses == before.phone_uses + [history.phone_use(request.app, @now)]
+}
+
+// Whether the phone is as it was `before`, and a refusal as too soon names the shortest wait.
+spec fn Phone.has_refused(self, before: Phone, request: Request, refusal: Refusal) -> Bool {
+  identical(self, before) and if refusal is :too_soon(wait) { @names_shortest_wait(request, wait) }
+}
+
+// Whether the phone has gone from `before` to booking just this call, on the request's terms.
 spec fn Phone.has_booked(self, before: Phone, request: Request, call: Call) -> Bool {
   is_permutation(@timetable.calls, before.timetable.calls + [call])
     and @accepted == before.accepted + [call]
@@ -206,6 +227,13 @@ spec fn counts_as_sent(bill: Bill, phone_uses: [Use], replies: [Reply]) -> Bool 
 spec fn leaves_nothing_out(bill: Bill, calls: [Call]) -> Bool {
   bill.active_ms == calls.sum(call => call.air_ms)
     and every app: Text { bill.shares.has(app) == calls.any(call => call.app == app) }
+}
+
+// Whether its APP and JOB aren't repeating, and there's room for one more repeat and for its load.
+spec fn Phone.can_add_repeat(self, request: Request, period: Period) -> Bool {
+  not is_repeating(@repeats, request.app, request.job)
+    and @repeats.size < max_repeats
+    and total_load(@repeats, @radio) + load(request, period, @radio) <= max_load
 }
 
 spec fn is_repeating(repeats: [Repeat], app: Str, job: Str) -> Bool {

@@ -24,18 +24,9 @@ pub data Leg { replies: List<Reply>, rounds: List<Round> }
 
 // Accepts the first round as a call, and has another start every `period`.
 pub fn Phone.repeat(edit self, request: Request, period: Period) -> Call {
-  claim succeeds
-    == (not is_repeating(old @repeats, request.app, request.job)
-      and (old @repeats).size < max_repeats
-      and total_load(old @repeats, @radio) + load(request, period, @radio) <= max_load
-      and (old self).can_promise(request))
-  claim if fails { identical(self, old self) }
-  claim if fails :too_soon(shortest_wait) { @names_shortest_wait(request, shortest_wait) }
-  claim if succeeds { @has_booked(old self, request, result) }
-  claim if succeeds {
-    @phone_uses == old @phone_uses + [history.phone_use(request.app, @now)]
-  }
-
+  claim succeeds == ((old self).can_add_repeat(request, period) and (old self).can_promise(request))
+  claim if fails Refusal(refusal) { @has_refused(old self, request, refusal) }
+  claim if succeeds { @has_accepted(old self, request, result) }
   claim if succeeds {
     @repeats == old @repeats + [Repeat { request, period, due: @now + period }]
   }
