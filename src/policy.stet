@@ -41,7 +41,7 @@ pub fn next_departure(
   }
 
   claim if result is some(next) {
-    every i in 0..timetable.calls.size { does_not_hold_if_urgent(timetable, next, i) }
+    every i in 0..timetable.calls.size { puts_urgent_first(timetable, next, i) }
   }
 
   claim if result is some(next) and next.reason.could_be_held() {
@@ -64,13 +64,13 @@ pub fn next_departure(
   }
 
   claim if result is some(next) and timetable.calls.size >= full_call_count {
-    every i in 0..timetable.calls.size { does_not_hold(timetable, next, i) }
+    every i in 0..timetable.calls.size { wastes_no_chance(timetable, next, i) }
   }
 
   // Holding can't let the radio sleep if the reply has to leave before then, whatever the limit.
   claim if result is some(next) {
     every i, booked in timetable.starts {
-      if is_before_sleep(booked, last_used, radio) { does_not_hold(timetable, next, i) }
+      if is_before_sleep(booked, last_used, radio) { wastes_no_chance(timetable, next, i) }
     }
   }
 
@@ -192,6 +192,7 @@ pub spec fn is_before_sleep(time: Int, last_used: Int, radio: Radio) -> Bool {
   time <= last_used + radio.tail_ms
 }
 
+// Whether the timetable and the radio are as the reason says.
 pub spec fn Departure.has_true_reason(
   self,
   timetable: Timetable,
@@ -217,7 +218,7 @@ pub spec fn Departure.has_true_reason(
 // If an urgent reply can leave as soon as it's ready and the link is free, then the next departure
 // is no later, and only another urgent reply can take that moment. If it would make another reply
 // late, the link is left unused only while the first booking's job is still running.
-pub spec fn does_not_hold_if_urgent(timetable: Timetable, next: Departure, position: Int) -> Bool {
+pub spec fn puts_urgent_first(timetable: Timetable, next: Departure, position: Int) -> Bool {
   if not (0 <= position < timetable.calls.size and timetable.calls[position].is_urgent) {
     return true
   }
@@ -230,11 +231,12 @@ pub spec fn does_not_hold_if_urgent(timetable: Timetable, next: Departure, posit
   }
 }
 
-// Whether the link is never left unused while this reply is free to leave.
-pub spec fn does_not_hold(timetable: Timetable, next: Departure, position: Int) -> Bool {
+// Whether `next` comes soon enough that the link is never unused while this reply is free to leave.
+pub spec fn wastes_no_chance(timetable: Timetable, next: Departure, position: Int) -> Bool {
   every time in timetable.free_at..next.start { not is_free_to_leave(timetable, position, time) }
 }
 
+// Whether this reply could leave at `start`, and neither make another late nor delay an urgent one.
 pub spec fn is_free_to_leave(timetable: Timetable, position: Int, start: Int) -> Bool {
   timetable.can_send(position, start) and not delays_urgent(timetable, position, start)
 }

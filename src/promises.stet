@@ -92,12 +92,18 @@ spec fn keep_promises(before: Phone, replies: [Reply], end: Int) -> Bool {
 spec fn holds_no_urgent_reply(before: Timetable, replies: [Reply], end: Int) -> Bool {
   every call in before.calls {
     every time in max(before.free_at, call.ready)..end {
-      if call.is_urgent { is_not_held(before, replies, call, time) }
+      if call.is_urgent { has_left_or_must_wait(before, replies, call, time) }
     }
   }
 }
 
-spec fn is_not_held(before: Timetable, replies: [Reply], urgent: Call, time: Int) -> Bool {
+// Whether an urgent reply has left by `time`, or has good cause to be waiting then.
+spec fn has_left_or_must_wait(
+  before: Timetable,
+  replies: [Reply],
+  urgent: Call,
+  time: Int,
+) -> Bool {
   has_left_by(replies, urgent, time)
     // Another reply was already on the air, or another urgent one took this moment.
     or any reply in replies {

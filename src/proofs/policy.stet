@@ -79,7 +79,7 @@ proof fn holds_none_that_had_its_turn(
   require is_best_so_far(timetable, next, timetable.calls.size, last_chances, outlook)
   claim every i in 0..timetable.calls.size {
     if has_had_its_turn(timetable, next, i, last_chances[i], outlook.urgent_at) {
-      does_not_hold(timetable, next, i)
+      wastes_no_chance(timetable, next, i)
     }
   }
 

@@ -82,7 +82,7 @@ spec fn is_fair_choice(waiting: Timetable, next: Departure) -> Bool {
   waiting.can_send(next.position, next.start)
     and next.start <= waiting.starts[0]
     and (next.reason is not :urgent or waiting.calls[next.position].is_urgent)
-    and every i in 0..waiting.calls.size { policy.does_not_hold_if_urgent(waiting, next, i) }
+    and every i in 0..waiting.calls.size { policy.puts_urgent_first(waiting, next, i) }
 }
 
 // If an urgent reply is still there at `time`, then it would make another late, or else an
@@ -122,7 +122,7 @@ proof fn waits_for_departure(
   // The link is unused until then, so an urgent reply that's still there has to be blocked.
   prove every call in before.calls {
     every time in max(waiting.free_at, call.ready)..next.start {
-      if call.is_urgent { is_not_held(before, replies, call, time) }
+      if call.is_urgent { has_left_or_must_wait(before, replies, call, time) }
     }
   } by {
     if waiting.calls.has(call) { is_blocked(before, replies, waiting, next, call, time) }
@@ -137,8 +137,8 @@ proof fn stays_not_held(
   urgent: Call,
   time: Int,
 ) {
-  require is_not_held(before, replies, urgent, time) and time < reply.start
-  claim is_not_held(before, replies + [reply], urgent, time)
+  require has_left_or_must_wait(before, replies, urgent, time) and time < reply.start
+  claim has_left_or_must_wait(before, replies + [reply], urgent, time)
 
   is_same_wait(before, replies, time, replies + [reply], time)
 }
@@ -164,7 +164,7 @@ proof fn departs(
   is_same_wait(before, replies, next.start, replies + [reply], next.start)
   prove every call in before.calls {
     every time in max(before.free_at, call.ready)..after.free_at {
-      if call.is_urgent { is_not_held(before, replies + [reply], call, time) }
+      if call.is_urgent { has_left_or_must_wait(before, replies + [reply], call, time) }
     }
   } by {
     if time < next.start {
@@ -245,7 +245,7 @@ proof fn waits_unless_full(
 ) {
   require is_what_remains(before, replies, waiting) and is_fair_choice(waiting, next)
   require if waiting.calls.size >= policy.full_call_count {
-    every i in 0..waiting.calls.size { policy.does_not_hold(waiting, next, i) }
+    every i in 0..waiting.calls.size { policy.wastes_no_chance(waiting, next, i) }
   }
 
   require holds_none_while_full(before, replies, waiting.free_at)
@@ -331,7 +331,7 @@ spec fn Phone.may_choose(self, next: Departure) -> Bool {
       not policy.delays_urgent(@timetable, next.position, next.start)
     }
     and if @timetable.calls.size >= policy.full_call_count {
-      every i in 0..@timetable.calls.size { policy.does_not_hold(@timetable, next, i) }
+      every i in 0..@timetable.calls.size { policy.wastes_no_chance(@timetable, next, i) }
     }
     and if next.reason is :awake and @linger is some(limit) { next.start <= @linger_from + limit }
 }
