@@ -166,4 +166,4 @@ Overflow and indexes are checked at run time, where the compiler hasn't ruled a 
 ## The code
 In src/, talk.stet handles a connection, with command.stet to parse and answer.stet to print. phone.stet, with its part repeats.stet, joins the rest: timetable.stet keeps the deadlines, policy.stet chooses what leaves, meter.stet counts energy, and baseline.stet works out what sending at once would cost.
 
-Only claims use promises.stet, which defines the phone's promises, and history.stet, which defines a radio's wakeups and idle time. The lemmas are in src/proofs/. The plain models are phone_model.tests, radio_model.tests and server_model.tests. Keep them apart from the code that they check.
+Only claims use src/promises/, which defines the phone's promises, and history.stet, which defines a radio's wakeups and idle time. The lemmas are in src/proofs/. The plain models are phone_model.tests, radio_model.tests and server_model.tests. Keep them apart from the code that they check.
