@@ -1,7 +1,7 @@
 // One simulated phone, which belongs to one connection. Nothing here waits or uses a port.
 part repeats
 part promises/calls, promises/replies, promises/bills, promises/repeats
-part proofs/promises, proofs/repeats
+part proofs/sending, proofs/replies, proofs/bills, proofs/repeats
 
 import ./baseline { Baseline }
 import ./clock { Millis, end_of_clock }
