@@ -38,7 +38,12 @@ spec fn accepted_in(rounds: [Round]) -> [Call] {
 spec fn Phone.can_add_repeat(self, request: Request, period: Period) -> Bool {
   not is_repeating(@repeats, request.app, request.job)
     and @repeats.size < max_repeats
-    and total_load(@repeats, @radio) + load(request, period, @radio) <= max_load
+    and sum_of_loads(@repeats, @radio) + load(request, period, @radio) <= max_load
+}
+
+// The code's `total_load` can't serve here, since the prover can't rule out that it overflows.
+spec fn sum_of_loads(repeats: [Repeat], radio: Radio) -> Int {
+  repeats.sum(each => load(each.request, each.period, radio))
 }
 
 spec fn is_repeating(repeats: [Repeat], app: Str, job: Str) -> Bool {
