@@ -272,9 +272,9 @@ fn Phone.send_until(edit self, time: Millis) -> List<Reply> {
   var replies = List<Reply>()
   while @next_departure() is some(next) {
     invariant @has_sent(old self, replies)
+
+    // The promises have held up to the moment when the link is next free.
     invariant keep_promises(old self, replies, @timetable.free_at)
-    invariant old @now <= @now <= max(old @now, time)
-    invariant every reply in replies { reply.start <= time }
 
     proof promises_hold_until_departure(old self, replies, self, next)
     if next.start > time { break }

@@ -83,5 +83,6 @@ proof fn holds_none_that_had_its_turn(
     }
   }
 
+  // So a reply that has to make way still has to, until then.
   prove if outlook.urgent_at is some(time) { next.start <= time }
 }
