@@ -9,7 +9,8 @@ pub fn with_server(scenario: fn()) {
   scenarios.run(main, settings: ["--listen", "127.0.0.1:8090"], scenario)
 }
 
-test "the example in the README" with scenarios {
+// The README's other example is in scenes/linger.tests.
+test "the example of plain calls in the README" with scenarios {
   with_server(() => {
     commands = """
       bodies off

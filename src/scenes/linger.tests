@@ -5,6 +5,7 @@ import ./client { answers_but_now, expect_dialog, in_steps, percent_saved }
 
 // ## What the limit saves
 
+// This is the first example in README.md.
 test "with a limit, a fast repeat lets the radio sleep, and its rounds share one wakeup"
     with scenarios {
   expect_dialog("""
