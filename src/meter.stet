@@ -1,8 +1,8 @@
 // Estimates the energy that a radio uses, and shares it among the apps.
 //
-// A burst is a run of calls and replies with no pause between them. An app pays for its own time
-// on the air. The apps in a burst pay equal parts of the wakeup before it and the idle time after
-// it.
+// A burst is a run of calls, stops and replies with no pause between them. An app pays for its own
+// time on the air. The apps in a burst pay equal parts of the wakeup before it and the idle time
+// after it.
 import decimal
 import ./clock { Millis }
 import ./history { Use }
@@ -105,8 +105,8 @@ pub fn Meter.is_asleep(self, time: Millis) -> Bool {
   time - latest.end > @bill.radio.tail_ms
 }
 
-// Records that an app uses the radio for `air_ms`, which is 0 for a call. That begins at `time`, or
-// as soon afterward as the link is free. Uses have to be recorded in order of time.
+// Records that an app uses the radio for `air_ms`, which is 0 for a call or a stop. That begins at
+// `time`, or as soon afterward as the link is free. Uses have to be recorded in order of time.
 pub fn Meter.record(edit self, app: Str, time: Int, air_ms: Int) {
   proved require history.has_none_after(@bill.history, time)
   claim @bill.history == old @bill.history + [Use { app, time, air_ms }]
